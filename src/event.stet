@@ -1,0 +1,26 @@
+// What a video player reports.
+import json { Json }
+import time
+
+// A time by the player's clock, in milliseconds since the start of 1970 (UTC).
+pub type UnixMs = Int where 0 <= it <= time.max_millis
+
+// Enough for a week of heartbeats.
+pub const max_seq = 25_000
+
+// A player numbers its events from 1, in the order that they happened.
+pub type Seq = Int where 1 <= it <= max_seq
+
+pub type Kind =
+  | play  // The viewer asked to start, or to go on.
+  | pause
+  | seek         // The viewer moved to another position.
+  | player_seek  // The player moved by itself, as it does to catch up with a live stream.
+  | buffer_empty
+  | buffer_ready  // There's enough to play, after the start, a seek or an empty buffer.
+  | quality_changed
+  | heartbeat
+  | end
+
+pub data Event { seq: Seq, at_ms: UnixMs, kind: Kind }
+pub Event is Json { kind as "type" }
