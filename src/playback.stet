@@ -20,6 +20,8 @@ pub type Playback {
 }
   claim if @seek is :under_way { @wait is :first_frame | :seek }
 
+pub fn Playback.new() -> Playback { Playback {} }
+
 // A viewer who has paused isn't waiting for anything, whatever the buffer does.
 pub fn Playback.activity(self) -> Activity {
   if @is_paused { return :paused }
