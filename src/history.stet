@@ -1,4 +1,5 @@
 // Rebuilds one player's sessions from its events.
+import server/store
 import ./event { Event }
 import ./playback { Playback }
 import ./session { Session }
@@ -12,6 +13,8 @@ pub type History {
 }
   // A player is never in two sessions at once.
   claim every i in 1..@sessions.size { @sessions[i - 1].last_ms <= @sessions[i].first_ms }
+
+pub History is store.Row
 
 // `events` are in the order of their numbers.
 pub fn History.of(events: [Event]) -> History {

@@ -1,5 +1,6 @@
 // These tests run the real server on a simulated network, disk and clock.
-import server/scenarios { Reply, TestClient, anonymous, as_user, kill, start }
+import json
+import server/scenarios { Reply, TestClient, anonymous, as_user, kill, power_loss, start }
 
 with scenarios
 
@@ -50,5 +51,61 @@ test "a broadcast needs a plain id, a title and an end after its start" {
     expect editor().put("/broadcasts/Gala!", gala).status() == 404
     expect editor().put("/broadcasts/gala", gala.replace("Linnan juhlat", " ")).status() == 400
     expect editor().put("/broadcasts/gala", gala.replace("09:05", "09:00")).status() == 400
+  })
+}
+
+const nine_oclock = 1_803_891_600_000
+
+fn player_path(number: Int) -> Text {
+  "/broadcasts/gala/players/00000000-0000-4000-8000-{number.zero_pad(12)}"
+}
+
+// Each event is its number, its milliseconds after 09:00 and its type.
+fn post(player: Int, device: Str, events: [(Int, Int, Str)]) -> Reply {
+  items = events.map(((seq, ms, kind)) => {
+    json.object().put("seq", seq).put("at_ms", nine_oclock + ms).put("type", kind).finish()
+  })
+
+  body = "\{\"device\":{json.quote(device)},\"events\":[{items.join(",")}]}"
+  anonymous().post("{player_path(player)}/events", body)
+}
+
+test "a receipt names the first missing event, and what it covers outlasts a power failure" {
+  with_server(() => {
+    _ = add_gala()
+    expect post(1, "tv", [(3, 900, "heartbeat"), (1, 0, "play")]).int_at("next_seq") == 2
+    power_loss()
+    start([])
+    expect post(1, "tv", [(2, 500, "buffer_ready")]).int_at("next_seq") == 4
+  })
+}
+
+test "a batch with a bad event is refused whole" {
+  with_server(() => {
+    expect post(1, "tv", [(1, 0, "play")]).status() == 404
+    _ = add_gala()
+    expect post(1, "tv", []).status() == 400 and post(1, " ", [(1, 0, "play")]).status() == 400
+    for bad in [
+      (0, 0, "play"),
+      (25_001, 0, "play"),
+      (2, 0, "dance"),
+      (2, -nine_oclock - 1, "end"),
+    ] {
+      expect post(1, "tv", [(1, 0, "play"), bad]).status() == 400
+    }
+
+    tomorrow = post(1, "tv", [(1, 0, "play"), (2, 25 * 3_600_000, "end")])
+    expect tomorrow.status() == 400 and tomorrow.text_at("error") == "future_event"
+    expect post(1, "tv", [(2, 0, "end")]).int_at("next_seq") == 1
+  })
+}
+
+test "a player on any site can post, with fields of its own" {
+  with_server(() => {
+    _ = add_gala()
+    body = `{"device":"tv","events":[{"seq":1,"at_ms":5,"type":"quality_changed","height":720}]}`
+    page = anonymous().with_header("origin", "https://news.example")
+    reply = page.post("{player_path(1)}/events", body)
+    expect reply.status() == 200 and reply.header("access-control-allow-origin") == "*"
   })
 }

@@ -1,4 +1,5 @@
 // What a player is doing, as far as its events tell.
+import server/store
 import ./event { Kind, UnixMs }
 
 // Every moment of a session is in exactly one of these.
@@ -19,6 +20,8 @@ pub type Playback {
   pub readonly seek: Seek = :not_made,
 }
   claim if @seek is :under_way { @wait is :first_frame | :seek }
+
+pub Playback is store.Row
 
 pub fn Playback.new() -> Playback { Playback {} }
 

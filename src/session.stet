@@ -1,6 +1,7 @@
 // One unbroken stretch of viewing, with every millisecond of it sorted into an activity.
 import json { Json }
 import time
+import server/store
 import ./event { Event, UnixMs }
 import ./playback { Activity, Playback }
 
@@ -21,6 +22,8 @@ pub type Session {
 }
   claim @first_ms <= @last_ms
   claim @spans.sum(span => span.ms) == @last_ms - @first_ms
+
+pub Session is store.Row
 
 pub fn Session.new(at_ms: UnixMs, playback: Playback) -> Session {
   startup: Startup = if playback.wait is :first_frame { :waiting } else { :not_needed }

@@ -1,6 +1,9 @@
 // The stored data, and the rules that every change to it follows.
+import uuid { Uuid }
 import server/saved_state
 import server/store
+import ./event { Event }
+import ./history { History }
 
 const id_characters = ascii_set("abcdefghijklmnopqrstuvwxyz0123456789-")
 
@@ -9,7 +12,27 @@ pub type Title = Text where not it.is_blank() and it.char_count() <= 200
 
 pub data Broadcast { title: Title, starts_at: Moment, ends_at: Moment } where starts_at < ends_at
 
-pub type State { pub broadcasts: store.Table<Text, Broadcast> = store.Table() }
+pub type Device = Text where not it.is_blank() and it.char_count() <= 64
+
+// All but the device is worked out from the player's events, so that reports needn't read those.
+pub data Player {
+  device: Device,
+  history: History,
+  event_count: Int,
+  last_seq: Int,
+  next_seq: Int,  // the lowest number that hasn't arrived
+}
+
+pub fn Player.missing_events(self) -> Int { @last_seq - @event_count }
+
+// Keyed by the broadcast, the player and the event's number.
+pub type Events = store.Table<(Text, Uuid, Int), Event, store.OnDisk>
+
+pub type State {
+  pub broadcasts: store.Table<Text, Broadcast> = store.Table(),
+  pub players: store.Table<(Text, Uuid), Player, store.OnDisk> = store.Table(),  // by broadcast
+  pub events: Events = store.Table(),
+}
 
 pub State is store.Tables
 
@@ -19,9 +42,16 @@ pub State is saved_state.Stored {
   // This runs after every change, whichever route made it. If a rule is broken, nothing is saved.
   fn rules(before: State, after: State, edit tx: saved_state.Tx) {
     // A new table won't compile until it's listed here. Give it a rule, or write `name: _`.
-    State { broadcasts } = after
+    State { broadcasts, players: _, events } = after
 
     by_staff = broadcasts.all_changes(before.broadcasts, (_, _, _) => tx.user_id != "")
     tx.guard_rule("only staff can change a broadcast", by_staff)
+
+    none_lost = events.all_changes(before.events, (_, old_event, new_event) => {
+      was = old_event else return true
+      new_event is some(kept) and not was.outranks(kept)
+    })
+
+    tx.guard_rule("an event gives way only to one that outranks it", none_lost)
   }
 }

@@ -13,3 +13,17 @@ test "only staff can change a broadcast" {
   after.broadcasts.put("gala", Broadcast { title: "Gala", starts_at, ends_at: starts_at + 1h })
   expect is_allowed("aino", State {}, after) and not is_allowed("", State {}, after)
 }
+
+fn with_event_at(at_ms: event.UnixMs) -> State {
+  var state = State {}
+  state.events.put(("gala", uuid.nil, 1), Event { seq: 1, at_ms, kind: :play })
+  state
+}
+
+test "an event gives way only to one that outranks it" {
+  before = with_event_at(5)
+  var emptied = copy before
+  emptied.events.remove(("gala", uuid.nil, 1))
+  expect not is_allowed("", before, emptied)
+  expect is_allowed("", before, with_event_at(4)) and not is_allowed("", before, with_event_at(6))
+}
