@@ -1,0 +1,38 @@
+import ./event { Kind, UnixMs }
+import ./examples { history_of }
+
+// The length and outcome of each stall, for a session that's playing at 0 and stalls at 1000.
+fn outcomes(later: [(UnixMs, Kind)], now_ms: UnixMs = 10_000) -> List<(Int, Outcome)> {
+  var events: List<(UnixMs, Kind)> = [(0, :buffer_ready), (1000, :buffer_empty)]
+  events.extend(later)
+  history = history_of(events)
+  stalls = stalls_in(history.sessions[0], history.status(0, Moment.from_ms(now_ms)))
+  stalls.map(stall => (stall.ms, stall.outcome))
+}
+
+test "a viewer who sees the picture move again stayed" {
+  expect outcomes([(1500, :buffer_ready)]) == [(500, :stayed)]
+  expect outcomes([(1500, :buffer_ready), (1600, :pause), (1700, :end)]) == [(500, :stayed)]
+}
+
+test "a viewer who closes the player in a stall left, even after a pause or a seek" {
+  expect outcomes([(4000, :end)]) == [(3000, :left)]
+  expect outcomes([(4000, each(Kind.pause, Kind.seek)), (4100, :end)]) == [(3000, :left)]
+}
+
+test "a stall is undecided until its session falls silent" {
+  expect outcomes([(4000, :heartbeat)], now_ms: 94_000) == [(3000, :undecided)]
+  expect outcomes([(4000, :heartbeat)], now_ms: 94_001) == [(3000, :left)]
+}
+
+test "a stall counts even if it's the last that was heard" {
+  expect outcomes([], now_ms: 100_000) == [(0, :left)]
+}
+
+test "a viewer leaves in only the last of their stalls" {
+  expect outcomes([(1200, :pause), (1500, :play), (1900, :end)]) == [(200, :stayed), (400, :left)]
+}
+
+test "a buffer that empties in the same millisecond as a seek isn't a stall" {
+  expect outcomes([(1000, :seek), (3000, :end)]) == []
+}
