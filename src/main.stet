@@ -9,6 +9,7 @@ import server/http
 import server/saved_state
 import server/saved_state_disk
 import ./broadcasts
+import ./inspect
 import ./players
 import ./staff
 import ./state { database }
@@ -16,6 +17,7 @@ import ./state { database }
 fn add_routes(edit router: http.Router<Text>) {
   broadcasts.add_routes(edit router)
   players.add_routes(edit router)
+  inspect.add_routes(edit router)
   router.health("/healthz", () => true)
 }
 

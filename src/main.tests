@@ -1,6 +1,8 @@
 // These tests run the real server on a simulated network, disk and clock.
 import json
-import server/scenarios { Reply, TestClient, anonymous, as_user, kill, power_loss, start }
+import server/scenarios {
+  Reply, TestClient, anonymous, as_user, kill, move_clock, power_loss, start,
+}
 
 with scenarios
 
@@ -107,5 +109,79 @@ test "a player on any site can post, with fields of its own" {
     page = anonymous().with_header("origin", "https://news.example")
     reply = page.post("{player_path(1)}/events", body)
     expect reply.status() == 200 and reply.header("access-control-allow-origin") == "*"
+  })
+}
+
+// Three viewers. The first ends normally, the second goes silent in a stall, and the third gives up
+// before the first frame.
+fn post_a_night() {
+  _ = add_gala()
+  _ = post(1, "phone", [
+    (1, 0, "play"),
+    (2, 1000, "buffer_ready"),
+    (3, 20_000, "buffer_empty"),
+    (4, 22_000, "buffer_ready"),
+    (5, 23_000, "quality_changed"),
+    (6, 70_000, "end"),
+  ])
+
+  _ = post(2, "tv", [
+    (1, 30_000, "play"),
+    (2, 33_000, "buffer_ready"),
+    (4, 60_000, "buffer_empty"),
+    (5, 65_000, "heartbeat"),
+  ])
+
+  _ = post(3, "tv", [(1, 40_000, "play"), (2, 48_000, "end")])
+}
+
+test "an engineer sees a session, which closes when it falls silent" {
+  with_server(() => {
+    post_a_night()
+    live = engineer().get(player_path(2))
+    expect live.text_at("sessions.0.status") == "open" and live.int_at("missing_events") == 1
+    expect live.text_at("sessions.0.stalls.0.outcome") == "undecided"
+
+    move_clock(3m)
+    expect engineer().get(player_path(2)).json_at("sessions") == compact("""
+      [\{"status":"fell_silent",
+        "first_event_at":"2027-03-01T09:00:30.000Z","last_event_at":"2027-03-01T09:01:05.000Z",
+        "length_ms":35000,
+        "times":\{"starting_ms":3000,"playing_ms":27000,"paused_ms":0,"seeking_ms":0,"stalled_ms":5000},
+        "startup":"done","quality_changes":0,
+        "timeline":[\{"state":"starting","ms":3000},\{"state":"playing","ms":27000},
+          \{"state":"stalled","ms":5000}],
+        "stalls":[\{"at":"2027-03-01T09:01:00.000Z","ms":5000,"outcome":"left"}]}]
+      """)
+
+    expect engineer().get(player_path(9)).status() == 404
+  })
+}
+
+fn compact(text: Str) -> Text { text.words().list().join("") }
+
+test "stalls are listed in pages, by outcome and by device" {
+  with_server(() => {
+    post_a_night()
+    move_clock(3m)
+    stalls = "/broadcasts/gala/stalls"
+    first = engineer().get("{stalls}?limit=1")
+    expect first.int_at("players.size") == 1 and first.int_at("players.0.stalls.0.ms") == 2000
+    second = engineer().get("{stalls}?limit=1&cursor={first.text_at("next")}")
+    expect second.int_at("players.0.stalls.0.ms") == 5000 and second.json_at("next") == "null"
+
+    expect engineer().get("{stalls}?outcome=left").body == second.body
+    expect engineer().get("{stalls}?device=phone").json_at("players") == first.json_at("players")
+    expect engineer().get("{stalls}?device=phone&outcome=left").int_at("players.size") == 0
+    expect engineer().get("/broadcasts/news/stalls").status() == 404
+  })
+}
+
+test "only engineers can see single viewers" {
+  with_server(() => {
+    post_a_night()
+    for path in [player_path(1), "/broadcasts/gala/stalls"] {
+      expect anonymous().get(path).status() == 401 and editor().get(path).status() == 403
+    }
   })
 }
