@@ -11,12 +11,14 @@ import server/saved_state_disk
 import ./broadcasts
 import ./inspect
 import ./players
+import ./reports
 import ./staff
 import ./state { database }
 
 fn add_routes(edit router: http.Router<Text>) {
   broadcasts.add_routes(edit router)
   players.add_routes(edit router)
+  reports.add_routes(edit router)
   inspect.add_routes(edit router)
   router.health("/healthz", () => true)
 }

@@ -61,6 +61,16 @@ pub data Times is Json {
   stalled_ms: Int = 0,
 }
 
+pub fn Times.plus(self, other: Times) -> Times {
+  Times {
+    starting_ms: @starting_ms + other.starting_ms,
+    playing_ms: @playing_ms + other.playing_ms,
+    paused_ms: @paused_ms + other.paused_ms,
+    seeking_ms: @seeking_ms + other.seeking_ms,
+    stalled_ms: @stalled_ms + other.stalled_ms,
+  }
+}
+
 pub fn Session.times(self) -> Times {
   claim result.starting_ms
       + result.playing_ms

@@ -1,0 +1,54 @@
+// The routes that report on a whole broadcast.
+import error
+import json { Json }
+import server/http { Request }
+import server/verbs { Verbs }
+import ./staff { Staff }
+import ./state { database, BroadcastId }
+import ./totals { Totals }
+
+pub fn add_routes(edit router: http.Router<Text>) {
+  // Each of these reads a row for every player.
+  router.with(http.Options { cpu: 10s }, group => {
+    group.read("GET /broadcasts/:broadcast/totals", show_totals)
+    group.read("GET /broadcasts/:broadcast/devices", list_devices)
+  })
+}
+
+fn show_totals(_: Staff, request: Request, broadcast: BroadcastId) -> Totals {
+  now = Clock.now()
+  database.read(request, state => {
+    if not state.broadcasts.has(broadcast) { fail error.not_found() }
+    var totals = Totals()
+    for row in state.players.all().under(broadcast) { totals.add_player(row.value(), now) }
+    totals
+  })
+}
+
+type DeviceLimit = Int where 1 <= it <= 10_000
+data DevicesWanted is http.Query { limit: DeviceLimit = 100 }
+data DeviceTotals { device: Text, totals: Totals }
+data Devices is Json { device_count: Int, devices: List<DeviceTotals> }
+
+// The devices with the most stall time come first.
+fn list_devices(
+  _: Staff,
+  request: Request,
+  broadcast: BroadcastId,
+  wanted: DevicesWanted,
+) -> Devices {
+  now = Clock.now()
+  database.read(request, state => {
+    if not state.broadcasts.has(broadcast) { fail error.not_found() }
+    var by_device = Map<Text, Totals>()
+    for row in state.players.all().under(broadcast) {
+      player = row.value()
+      by_device.get_or_insert(player.device, Totals()).add_player(player, now)
+    }
+
+    var devices = by_device.map((device, totals) => DeviceTotals { device, totals })
+    devices.sort_by(each => (-each.totals.times.stalled_ms, each.device[..]))
+    devices.truncate(wanted.limit)
+    Devices { device_count: by_device.size, devices }
+  })
+}
