@@ -222,9 +222,33 @@ test "a report is for staff, and covers only its own broadcast" {
     _ = editor().put("/broadcasts/gal", gala)
     expect editor().get("/broadcasts/gal/totals").int_at("players") == 0
     expect editor().get("/broadcasts/gal/devices").int_at("device_count") == 0
-    for report in ["totals", "devices"] {
+    expect editor().get("/broadcasts/gal/audience").int_at("peak.viewers") == 0
+    for report in ["totals", "devices", "audience"] {
       expect anonymous().get("/broadcasts/gala/{report}").status() == 401
       expect editor().get("/broadcasts/news/{report}").status() == 404
+    }
+  })
+}
+
+test "an editor reads the audience curve, over the broadcast or a part of it" {
+  with_server(() => {
+    post_a_night()
+    audience = "/broadcasts/gala/audience"
+    whole = editor().get(audience)
+    expect whole.int_at("points.size") == 5
+    expect whole.json_at("peak") == `{"at":"2027-03-01T09:00:40.000Z","viewers":3}`
+    expect whole.json_at("points.0")
+      == `{"at":"2027-03-01T09:00:00.000Z","viewers":1,"peak_viewers":3}`
+    expect whole.int_at("points.1.viewers") == 2 and whole.int_at("points.2.peak_viewers") == 0
+
+    window = "from=2027-03-01T11:01:00%2B02:00&to=2027-03-01T09:01:12Z"
+    part = editor().get("{audience}?{window}&step_seconds=5")
+    expect List.filled_by(3, i => part.int_at("points.{i}.viewers")) == [2, 1, 0]
+
+    for bad in [
+      "step_seconds=0", "to=2027-03-01T09:00:00Z", "from=1970-01-01T00:00:00Z", "from=soon",
+    ] {
+      expect editor().get("{audience}?{bad}").status() == 400
     }
   })
 }

@@ -3,6 +3,7 @@ import error
 import json { Json }
 import server/http { Request }
 import server/verbs { Verbs }
+import ./audience { Audience, Peak, Point, Stay }
 import ./staff { Staff }
 import ./state { database, BroadcastId }
 import ./totals { Totals }
@@ -12,6 +13,7 @@ pub fn add_routes(edit router: http.Router<Text>) {
   router.with(http.Options { cpu: 10s }, group => {
     group.read("GET /broadcasts/:broadcast/totals", show_totals)
     group.read("GET /broadcasts/:broadcast/devices", list_devices)
+    group.read("GET /broadcasts/:broadcast/audience", show_audience)
   })
 }
 
@@ -50,5 +52,34 @@ fn list_devices(
     devices.sort_by(each => (-each.totals.times.stalled_ms, each.device[..]))
     devices.truncate(wanted.limit)
     Devices { device_count: by_device.size, devices }
+  })
+}
+
+const max_points = 100_000
+
+type StepSeconds = Int where 1 <= it <= 86_400
+data CurveWanted is http.Query { from: Moment?, to: Moment?, step_seconds: StepSeconds = 60 }
+data Curve is Json { peak: Peak, points: List<Point> }
+
+fn show_audience(_: Staff, request: Request, broadcast: BroadcastId, wanted: CurveWanted) -> Curve {
+  database.read(request, state => {
+    listing = error.found(state.broadcasts.get(broadcast))
+    from_ms = (wanted.from else listing.starts_at).ms()
+    to_ms = (wanted.to else listing.ends_at).ms()
+    step_ms = wanted.step_seconds * 1000
+    if to_ms <= from_ms { fail error.bad_request("to has to be after from") }
+    if to_ms - from_ms > step_ms * max_points {
+      fail error.bad_request("That's over {max_points} points.", code: "too_many_points")
+    }
+
+    var stays = List<Stay>()
+    for row in state.players.all().under(broadcast) {
+      for session in row.value().history.sessions {
+        stays.push(Stay { from_ms: session.first_ms, to_ms: session.last_ms })
+      }
+    }
+
+    viewers = Audience.of(stays)
+    Curve { peak: viewers.peak(from_ms, to_ms), points: viewers.curve(from_ms, to_ms, step_ms) }
   })
 }

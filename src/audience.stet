@@ -1,0 +1,61 @@
+// Counts simultaneous viewers.
+import json { Json }
+
+// A viewer is there from the first moment of their session, and gone at its last. So one who ends a
+// session and begins another in the same millisecond counts once.
+pub data Stay { from_ms: Int, to_ms: Int } where from_ms <= to_ms
+
+pub type Audience { arrivals: List<Int>, departures: List<Int> }  // both ascending
+
+pub fn Audience.of(stays: [Stay]) -> Audience {
+  Audience {
+    arrivals: stays.map(stay => stay.from_ms).sorted(),
+    departures: stays.map(stay => stay.to_ms).sorted(),
+  }
+}
+
+pub fn Audience.viewers_at(self, at_ms: Int) -> Int {
+  count_through(@arrivals, at_ms) - count_through(@departures, at_ms)
+}
+
+fn count_through(times: [Int], last_ms: Int) -> Int { times.partition_point(ms => ms <= last_ms) }
+
+pub data Peak is Json { at: Moment, viewers: Int }
+
+// Returns the first moment with the most viewers, from `from_ms` up to but not including `to_ms`.
+pub fn Audience.peak(self, from_ms: Int, to_ms: Int) -> Peak {
+  require from_ms < to_ms
+
+  // The count only rises when someone arrives.
+  var best_ms = from_ms, most = @viewers_at(from_ms)
+  for index in count_through(@arrivals, from_ms)..count_through(@arrivals, to_ms - 1) {
+    viewers = @viewers_at(@arrivals[index])
+    if viewers > most {
+      best_ms = @arrivals[index]
+      most = viewers
+    }
+  }
+
+  Peak { at: Moment.from_ms(best_ms), viewers: most }
+}
+
+// `peak_viewers` is the most at any moment from this point until the next.
+pub data Point is Json { at: Moment, viewers: Int, peak_viewers: Int }
+
+pub fn Audience.curve(self, from_ms: Int, to_ms: Int, step_ms: Int) -> List<Point> {
+  require step_ms > 0
+
+  var points = List<Point>(), at_ms = from_ms
+  while at_ms < to_ms {
+    next_ms = min(at_ms + step_ms, to_ms)
+    points.push(Point {
+      at: Moment.from_ms(at_ms),
+      viewers: @viewers_at(at_ms),
+      peak_viewers: @peak(at_ms, next_ms).viewers,
+    })
+
+    at_ms = next_ms
+  }
+
+  points
+}
