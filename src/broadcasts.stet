@@ -1,4 +1,4 @@
-// The routes by which staff register broadcasts.
+// The routes by which staff register and list broadcasts.
 import error
 import json { Json }
 import server/http { Request, Response }
@@ -6,7 +6,10 @@ import server/verbs { Verbs }
 import ./staff { Staff }
 import ./state { database, Broadcast, BroadcastId, Title }
 
-pub fn add_routes(edit router: http.Router<Text>) { router.write("PUT /broadcasts/:id", save) }
+pub fn add_routes(edit router: http.Router<Text>) {
+  router.read("GET /broadcasts", list)
+  router.write("PUT /broadcasts/:id", save)
+}
 
 data BroadcastView is Json { id: Text, title: Text, starts_at: Moment, ends_at: Moment }
 
@@ -17,6 +20,20 @@ fn view(id: Str, broadcast: Broadcast) -> BroadcastView {
     starts_at: broadcast.starts_at,
     ends_at: broadcast.ends_at,
   }
+}
+
+type PageSize = Int where 1 <= it <= 500
+data Wanted is http.Query { cursor: Text = "", limit: PageSize = 100 }
+
+data BroadcastPage { broadcasts: List<BroadcastView>, next: Text? }
+BroadcastPage is Json { writes_null = true }
+
+fn list(_: Staff, request: Request, wanted: Wanted) -> BroadcastPage {
+  database.read(request, state => {
+    page =
+      state.broadcasts.all().page(wanted.cursor, wanted.limit, (id, each) => some(view(id, each)))
+    BroadcastPage { broadcasts: page.items, next: page.next }
+  })
 }
 
 data Listing is Json { title: Title, starts_at: Moment, ends_at: Moment }

@@ -56,6 +56,17 @@ test "a broadcast needs a plain id, a title and an end after its start" {
   })
 }
 
+test "staff can list the broadcasts, in pages" {
+  with_server(() => {
+    for id in ["news", "gala"] { _ = editor().put("/broadcasts/{id}", gala) }
+    first = editor().get("/broadcasts?limit=1")
+    second = editor().get("/broadcasts?limit=1&cursor={first.text_at("next")}")
+    expect first.text_at("broadcasts.0.id") == "gala"
+      and second.text_at("broadcasts.0.id") == "news"
+    expect anonymous().get("/broadcasts").status() == 401
+  })
+}
+
 const nine_oclock = 1_803_891_600_000
 
 fn player_path(number: Int) -> Text {
