@@ -1,4 +1,8 @@
+import random
 import ./event { Kind }
+import ./model { model_sessions }
+import ./playback { Activity }
+import ./totals { Totals }
 
 fn event_at(seq: event.Seq, at_ms: event.UnixMs, kind: Kind) -> Event { Event { seq, at_ms, kind } }
 
@@ -32,4 +36,70 @@ test "a number or a device that's given twice comes out the same either way" {
   player = after_posts([one, other])
   expect player == after_posts([other, one])
   expect player.device == "phone" and player.history == History.of(one.1)
+}
+
+// These fall on both sides of each limit in the rules, and some set the clock back.
+const gaps_ms = [0, 0, 1, 500, 1500, 1999, 2000, 2001, 30_000, 90_000, 90_001, -700]
+
+// Buffering comes up more often than the rest, so that most runs have stalls.
+const kinds: List<Kind> =
+  Kind.all + [:play, :seek, :buffer_empty, :buffer_empty, :buffer_ready, :buffer_ready]
+
+// A player's events, with some lost, some repeated and some numbers given twice.
+fn random_events(edit rng: random.Rng) -> List<Event> {
+  var events = List<Event>(), at_ms = 100_000
+  for seq in 1..=1 + rng.below(40) {
+    at_ms += gaps_ms[rng.below(gaps_ms.size)]
+    if seq > 1 and rng.below(10) == 0 { continue }
+    events.push(event_at(seq, at_ms, kinds[rng.below(kinds.size)]))
+    if rng.below(10) == 0 { events.push(events[rng.below(events.size)]) }
+    if rng.below(10) == 0 {
+      events.push(event_at(seq, at_ms + rng.below(2), kinds[rng.below(kinds.size)]))
+    }
+  }
+
+  events
+}
+
+fn posted_in_batches(edit rng: random.Rng, events: [Event]) -> Player {
+  var posts = List<(Device, List<Event>)>()
+  for event in events {
+    if posts.is_empty() or rng.below(3) == 0 { posts.push(("tv", [])) }
+    posts[posts.size - 1].1.push(event)
+  }
+
+  after_posts(posts)
+}
+
+test "the same events give the same player in any order and any batches" (seed: u64) {
+  var rng = random.new(seed), events = random_events(edit rng)
+  at_once = after_posts([("tv", events)])
+  expect posted_in_batches(edit rng, events) == at_once
+  rng.shuffle(edit events)
+  expect posted_in_batches(edit rng, events) == at_once
+
+  numbers = Set.of(events.map(event => Int(event.seq)))
+  expect at_once.event_count == numbers.size and at_once.last_seq == numbers.keys().max()
+  expect not numbers.has(at_once.next_seq)
+  for seq in 1..at_once.next_seq { expect numbers.has(seq) }
+}
+
+test "sessions and stalls agree with a plain model" (seed: u64) {
+  var rng = random.new(seed), events = random_events(edit rng)
+  rng.shuffle(edit events)
+  player = posted_in_batches(edit rng, events)
+  model = model_sessions(events)
+
+  expect player.history.sessions.size == model.size
+  for index, session in player.history.sessions {
+    expect session.first_ms == model[index].first_ms and session.last_ms == model[index].last_ms
+    for activity in Activity.all {
+      expect session.ms_in(activity) == model[index].ms_in(activity)
+    }
+  }
+
+  var totals = Totals()
+  totals.add_player(player, Moment.epoch() + 24h)
+  expect totals.stalls.count == model.sum(each => each.stall_count())
+  expect totals.stalls.ended_in_leaving == model.count(each => each.ends_in_stall())
 }
