@@ -1,5 +1,6 @@
 // These tests run the real server on a simulated network, disk and clock.
 import json
+import tasks
 import server/scenarios {
   Reply, TestClient, anonymous, as_user, kill, move_clock, power_loss, start,
 }
@@ -261,5 +262,46 @@ test "an editor reads the audience curve, over the broadcast or a part of it" {
     ] {
       expect editor().get("{audience}?{bad}").status() == 400
     }
+  })
+}
+
+// A seek and the buffering after it, in three posts. Without the second, it would be a stall.
+fn post_part(part: Int) -> Reply {
+  match part {
+    0 => post(1, "tv", [(1, 0, "play"), (2, 400, "buffer_ready")])
+    1 => post(1, "tv", [(3, 1000, "seek")])
+    else => post(1, "tv", [(4, 1010, "buffer_empty"), (5, 1700, "end")])
+  }
+}
+
+fn has_all_parts() -> Bool {
+  totals = editor().get("/broadcasts/gala/totals")
+  totals.int_at("sessions") == 1
+    and totals.int_at("missing_events") == 0
+    and totals.json_at("times")
+      == `{"starting_ms":400,"playing_ms":600,"paused_ms":0,"seeking_ms":700,"stalled_ms":0}`
+}
+
+test "posts and their repeats that arrive together give the same totals" {
+  with_server(() => {
+    _ = add_gala()
+    statuses = simulate(only: [], () => tasks.map_index(5, i => post_part(i % 3).status()))
+    expect statuses.all(status => status == 200) and has_all_parts()
+  })
+}
+
+test "whatever fails, a player has to repeat only the posts that weren't acknowledged" {
+  set_time_limit(120s)
+  with_server(() => {
+    _ = add_gala()
+    _ = post_part(0)
+    replies = simulate(() => [post_part(2), post_part(1)])
+    for index, reply in replies {
+      if reply.end is not :status(200) { expect post_part(2 - index).status() == 200 }
+    }
+
+    power_loss()
+    start([])
+    expect has_all_parts()
   })
 }
