@@ -16,12 +16,7 @@ pub type History {
 
 pub History is store.Row
 
-// `events` are in the order of their numbers.
-pub fn History.of(events: [Event]) -> History {
-  var history = History {}
-  for event in events { history.add(event) }
-  history
-}
+pub fn History.new() -> History { History {} }
 
 // Adds an event whose number is above all those that were added before it.
 pub fn History.add(edit self, event: Event) {

@@ -11,28 +11,45 @@ pub fn record(
   device: Device,
   batch: [Event],
 ) -> Player {
-  for event in batch { keep(edit state.events, broadcast, id, event) }
+  var player = state.players.get((broadcast, id)) else unheard(device)
 
   // If a player names two devices, the choice can't depend on which came first.
-  named = state.players.get((broadcast, id))?.device else device
-  events = state.events.all().under((broadcast, id)).values()
-  player = player_of(if named < device { named } else { device }, events)
+  if device < player.device { player.device = device }
+
+  // An event that comes after all the others is added to the sessions as they are. A late one may
+  // change anything after it, so they're rebuilt.
+  var has_late_event = false
+  for event in batch.sorted_by(each => each.seq) {
+    if not keep(edit state.events, broadcast, id, event) { continue }
+    if event.seq > player.last_seq { advance(edit player, event) } else { has_late_event = true }
+  }
+
+  if has_late_event {
+    player = unheard(player.device)
+    for row in state.events.all().under((broadcast, id)) { advance(edit player, row.value()) }
+  }
+
   state.players.put((broadcast, id), player)
   player
 }
 
-fn keep(edit events: Events, broadcast: Str, id: Uuid, event: Event) {
-  if events.get((broadcast, id, event.seq)) is some(held) and not event.outranks(held) { return }
-  events.put((broadcast, id, event.seq), event)
+// Returns false if the event is a repeat, or is outranked by the one that has its number.
+fn keep(edit events: Events, broadcast: Str, id: Uuid, event: Event) -> Bool {
+  key = (broadcast, id, event.seq)
+  if events.get(key) is some(held) and not event.outranks(held) { return false }
+  events.put(key, event)
+  true
 }
 
-// `events` are in the order of their numbers.
-fn player_of(device: Device, events: [Event]) -> Player {
-  var last_seq = 0, next_seq = 1
-  for event in events {
-    last_seq = event.seq
-    if event.seq == next_seq { next_seq += 1 }
-  }
+fn unheard(device: Device) -> Player {
+  Player { device, history: History(), event_count: 0, last_seq: 0, next_seq: 1 }
+}
 
-  Player { device, history: History.of(events), event_count: events.size, last_seq, next_seq }
+fn advance(edit player: Player, event: Event) {
+  require event.seq > player.last_seq
+
+  player.history.add(event)
+  player.event_count += 1
+  player.last_seq = event.seq
+  if event.seq == player.next_seq { player.next_seq += 1 }
 }

@@ -1,5 +1,6 @@
 import random
 import ./event { Kind }
+import ./examples { history_of }
 import ./model { model_sessions }
 import ./playback { Activity }
 import ./totals { Totals }
@@ -35,7 +36,7 @@ test "a number or a device that's given twice comes out the same either way" {
   other: (Device, List<Event>) = ("phone", [event_at(1, each(5, 9), :pause)])
   player = after_posts([one, other])
   expect player == after_posts([other, one])
-  expect player.device == "phone" and player.history == History.of(one.1)
+  expect player.device == "phone" and player.history == history_of([(5, :play)])
 }
 
 // These fall on both sides of each limit in the rules, and some set the clock back.
