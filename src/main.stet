@@ -28,7 +28,11 @@ fn main() {
   host = settings.host("HOST") else "127.0.0.1"
   port = settings.port("PORT") else 8080
   tokens = staff.Tokens.from_env()
-  http_config = http.Config { max_body: 65_536, staff_role: staff.editor_role }
+  http_config = http.Config {
+    max_body: 65_536,
+    staff_role: staff.editor_role,
+    audit_public_writes: false,  // or the log would be all heartbeats
+  }
 
   // Check the settings first, since opening the data may upgrade it, and that can't be undone.
   http_config.validate(host)
