@@ -11,6 +11,8 @@ pub fn record(
   device: Device,
   batch: [Event],
 ) -> Player {
+  claim takes_in((old state).events, state.events, broadcast, id, batch)
+
   var player = state.players.get((broadcast, id)) else unheard(device)
 
   // If a player names two devices, the choice can't depend on which came first.
@@ -19,8 +21,7 @@ pub fn record(
   // An event that comes after all the others is added to the sessions as they are. A late one may
   // change anything after it, so they're rebuilt.
   var has_late_event = false
-  for event in batch.sorted_by(each => each.seq) {
-    if not keep(edit state.events, broadcast, id, event) { continue }
+  for event in keep(edit state.events, broadcast, id, batch).sorted_by(each => each.seq) {
     if event.seq > player.last_seq { advance(edit player, event) } else { has_late_event = true }
   }
 
@@ -33,12 +34,21 @@ pub fn record(
   player
 }
 
-// Returns false if the event is a repeat, or is outranked by the one that has its number.
-fn keep(edit events: Events, broadcast: Str, id: Uuid, event: Event) -> Bool {
-  key = (broadcast, id, event.seq)
-  if events.get(key) is some(held) and not event.outranks(held) { return false }
-  events.put(key, event)
-  true
+// Returns those that were stored, which leaves out repeats and any that are outranked.
+fn keep(edit events: Events, broadcast: Str, id: Uuid, batch: [Event]) -> List<Event> {
+  claim takes_in(old events, events, broadcast, id, batch)
+
+  var stored = List<Event>()
+  for at, event in batch {
+    invariant takes_in(old events, events, broadcast, id, batch[..at])
+
+    key = (broadcast, id, event.seq)
+    if events.get(key) is some(held) and not event.outranks(held) { continue }
+    events.put(key, event)
+    stored.push(event)
+  }
+
+  stored
 }
 
 fn unheard(device: Device) -> Player {
@@ -52,4 +62,37 @@ fn advance(edit player: Player, event: Event) {
   player.event_count += 1
   player.last_seq = event.seq
   if event.seq == player.next_seq { player.next_seq += 1 }
+}
+
+// If `before` held what it should for the events that had arrived, `after` does with `batch` too.
+spec fn takes_in(before: Events, after: Events, broadcast: Str, id: Uuid, batch: [Event]) -> Bool {
+  every arrived: [Event] {
+    every seq: Int {
+      if is_kept_of(arrived, seq, before.row((broadcast, id, seq))) {
+        is_kept_of(arrived + batch, seq, after.row((broadcast, id, seq)))
+      }
+    }
+  }
+}
+
+// Whether `kept` is what should be stored under a number, once these events have arrived.
+spec fn is_kept_of(arrived: [Event], seq: Int, kept: Event?) -> Bool {
+  best = kept else return every event in arrived { event.seq != seq }
+  best.seq == seq
+    and arrived.has(best)
+    and every event in arrived { event.seq != seq or not event.outranks(best) }
+}
+
+// The same events are stored, whatever their order and however often each arrived.
+pub proof fn arrival_order_is_ignored(
+  some_order: [Event],
+  other_order: [Event],
+  seq: Int,
+  a: Event?,
+  b: Event?,
+) {
+  require every event in some_order { other_order.has(event) }
+  require every event in other_order { some_order.has(event) }
+  require is_kept_of(some_order, seq, a), is_kept_of(other_order, seq, b)
+  claim a == b
 }

@@ -52,6 +52,7 @@ pub State is saved_state.Stored {
       new_event is some(kept) and not was.outranks(kept)
     })
 
-    tx.guard_rule("an event gives way only to one that outranks it", none_lost)
+    kept_events = tx.keeps_rule("an event gives way only to one that outranks it", none_lost)
+    proved require kept_events
   }
 }
