@@ -5,9 +5,18 @@ import json { Json }
 // session and begins another in the same millisecond counts once.
 pub data Stay { from_ms: Int, to_ms: Int } where from_ms <= to_ms
 
-pub type Audience { arrivals: List<Int>, departures: List<Int> }  // both ascending
+pub type Audience { arrivals: List<Int>, departures: List<Int> }
+  claim @arrivals.is_sorted() and @departures.is_sorted()
 
 pub fn Audience.of(stays: [Stay]) -> Audience {
+  claim every at_ms: Int {
+    result.arrivals.count(ms => ms <= at_ms) == stays.count(stay => stay.from_ms <= at_ms)
+  }
+
+  claim every at_ms: Int {
+    result.departures.count(ms => ms <= at_ms) == stays.count(stay => stay.to_ms <= at_ms)
+  }
+
   Audience {
     arrivals: stays.map(stay => stay.from_ms).sorted(),
     departures: stays.map(stay => stay.to_ms).sorted(),
@@ -18,7 +27,14 @@ pub fn Audience.viewers_at(self, at_ms: Int) -> Int {
   count_through(@arrivals, at_ms) - count_through(@departures, at_ms)
 }
 
-fn count_through(times: [Int], last_ms: Int) -> Int { times.partition_point(ms => ms <= last_ms) }
+fn count_through(times: [Int], last_ms: Int) -> Int {
+  proved require times.is_sorted()
+  claim result == times.count(ms => ms <= last_ms)
+
+  count = times.partition_point(ms => ms <= last_ms)
+  proof count_join(times[..count], times[count..], ms => ms <= last_ms)
+  count
+}
 
 pub data Peak is Json { at: Moment, viewers: Int }
 
@@ -58,4 +74,10 @@ pub fn Audience.curve(self, from_ms: Int, to_ms: Int, step_ms: Int) -> List<Poin
   }
 
   points
+}
+
+// The number of viewers at a moment is the number of stays that include it.
+pub proof fn counts_those_present(stays: [Stay], at_ms: Int) {
+  claim Audience.of(stays).viewers_at(at_ms)
+    == stays.count(stay => stay.from_ms <= at_ms < stay.to_ms)
 }

@@ -20,6 +20,18 @@ pub fn History.new() -> History { History {} }
 
 // Adds an event whose number is above all those that were added before it.
 pub fn History.add(edit self, event: Event) {
+  // A silence adds nothing to the time that the player has watched.
+  claim if (old @sessions).last() is some(latest) and event.at_ms - latest.last_ms > 90_000 {
+    watched_ms(@sessions) == watched_ms(old @sessions)
+  }
+
+  // Any shorter gap is counted in full.
+  claim if (old @sessions).last() is some(latest)
+      and not (old @is_stopped)
+      and 0 <= event.at_ms - latest.last_ms <= 90_000 {
+    watched_ms(@sessions) == watched_ms(old @sessions) + event.at_ms - latest.last_ms
+  }
+
   if @is_stopped and event.kind is not :play { return }
 
   if @session_begun_by(event) is some(next) {
@@ -34,6 +46,10 @@ pub fn History.add(edit self, event: Event) {
 
   @sessions[@sessions.size - 1].add(event)
   @is_stopped = event.kind is :end
+}
+
+spec fn watched_ms(sessions: [Session]) -> Int {
+  sessions.sum(each => each.last_ms - each.first_ms)
 }
 
 // Returns none if the event belongs to the latest session.
