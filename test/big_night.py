@@ -1,0 +1,129 @@
+#!/usr/bin/env python3
+"""Runs the built server through a shuffled night, a kill, and the largest inputs that it allows."""
+import http.client
+import json
+import os
+import random
+import subprocess
+import time
+import uuid
+from concurrent.futures import ThreadPoolExecutor
+
+PORT = int(os.environ["PORT"])
+TOKEN = "engineer-token-for-this-script"
+START_MS = 1_733_508_000_000  # 2024-12-06T18:00:00Z
+MAX_SEQ, MAX_BATCH = 25_000, 1000
+
+
+def call(method, path, body=None, status=200):
+    connection = http.client.HTTPConnection("127.0.0.1", PORT, timeout=60)
+    headers = {"content-type": "application/json"}
+    if method != "POST":
+        headers["authorization"] = f"Bearer {TOKEN}"
+    connection.request(method, path, body and json.dumps(body), headers)
+    reply = connection.getresponse()
+    text = reply.read()
+    connection.close()
+    assert reply.status == status, (method, path, reply.status, text[:300])
+    return json.loads(text)
+
+
+def start():
+    server = subprocess.Popen([os.environ["PROGRAM"]], env={
+        **os.environ,
+        "DATA": "data",
+        "EDITOR_TOKENS": "aino:editor-token-for-this-script",
+        "ENGINEER_TOKENS": f"eero:{TOKEN}",
+    })
+    for _ in range(300):
+        try:
+            call("GET", "/broadcasts")
+            return server
+        except ConnectionError:
+            time.sleep(0.1)
+    server.kill()
+    raise SystemExit("the server didn't start")
+
+
+def register(broadcast):
+    listing = {"title": broadcast, "starts_at": "2024-12-06T18:00:00Z", "ends_at": "2024-12-06T19:00:00Z"}
+    call("PUT", f"/broadcasts/{broadcast}", listing, 201)
+
+
+def numbered(events):
+    return [{"seq": i + 1, "at_ms": START_MS + ms, "type": kind} for i, (ms, kind) in enumerate(events)]
+
+
+def post(broadcast, player, device, events, status=200):
+    path = f"/broadcasts/{broadcast}/players/{uuid.UUID(int=player)}/events"
+    return call("POST", path, {"device": device, "events": events}, status)
+
+
+def reports(broadcast):
+    return {name: call("GET", f"/broadcasts/{broadcast}/{name}")
+            for name in ["totals", "devices", "audience", "stalls?limit=500"]}
+
+
+def post_a_night(players):
+    """Sends the same events to two broadcasts: in order to one, and shuffled to the other."""
+    posts = []
+    for player in range(players):
+        events = [(0, "play"), (700, "buffer_ready"), (9000, "seek"), (9010, "buffer_empty"),
+                  (9400, "buffer_ready"), (40_000, "buffer_empty"), (42_000, "heartbeat")]
+        if player % 4:
+            events += [(42_000, "buffer_ready"), (60_000, "end")]
+        events = numbered([(ms + player * 10, kind) for ms, kind in events])
+        device = f"device-{player % 3}"
+        post("ordered", player, device, events)
+        posts += [("shuffled", player, device, events[i:i + 3]) for i in range(0, len(events), 2)]
+    random.Random(1).shuffle(posts)
+    with ThreadPoolExecutor(16) as pool:
+        list(pool.map(lambda args: post(*args), posts))
+
+
+def check_the_night(players):
+    ordered = reports("ordered")
+    assert reports("shuffled") == ordered
+    totals = ordered["totals"]
+    assert sum(totals["times"].values()) == totals["length_ms"]
+    assert totals["times"]["stalled_ms"] == 2000 * players, totals
+    assert totals["times"]["seeking_ms"] == 400 * players, totals
+    assert totals["startups"]["wait_ms"] == 700 * players, totals
+    assert totals["stalls"]["ended_in_leaving"] == players // 4, totals
+    assert ordered["audience"]["peak"]["viewers"] == players
+
+
+def check_the_limits():
+    register("limits")
+    most_stalls = [(i * 10, "buffer_empty" if i % 2 else "buffer_ready") for i in range(MAX_SEQ)]
+    most_sessions = [(i * 100_000, "heartbeat") for i in range(MAX_SEQ)]
+    for player, events in enumerate([numbered(most_stalls), numbered(most_sessions)]):
+        # Last first, so that every post rebuilds the player's sessions.
+        for first in reversed(range(0, MAX_SEQ, MAX_BATCH)):
+            receipt = post("limits", player, "ä" * 64, events[first:first + MAX_BATCH])
+        assert receipt == {"next_seq": MAX_SEQ + 1}
+        post("limits", player, "tv", events[:MAX_BATCH + 1], 400)
+
+    limits = reports("limits")
+    assert limits["totals"]["sessions"] == 1 + MAX_SEQ
+    assert limits["totals"]["stalls"]["count"] == MAX_SEQ // 2
+    assert len(limits["stalls?limit=500"]["players"][0]["stalls"]) == MAX_SEQ // 2
+    for player, count in enumerate([1, MAX_SEQ]):
+        assert len(call("GET", f"/broadcasts/limits/players/{uuid.UUID(int=player)}")["sessions"]) == count
+    curve = call("GET", "/broadcasts/limits/audience?step_seconds=1&to=2024-12-07T21:46:40Z")
+    assert len(curve["points"]) == 100_000
+
+
+server = start()
+try:
+    register("ordered")
+    register("shuffled")
+    post_a_night(400)
+    server.kill()
+    server.wait()
+    server = start()
+    check_the_night(400)
+    check_the_limits()
+finally:
+    server.kill()
+    server.wait()
