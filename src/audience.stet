@@ -31,9 +31,7 @@ fn count_through(times: [Int], last_ms: Int) -> Int {
   proved require times.is_sorted()
   claim result == times.count(ms => ms <= last_ms)
 
-  count = times.partition_point(ms => ms <= last_ms)
-  proof count_join(times[..count], times[count..], ms => ms <= last_ms)
-  count
+  times.partition_point(ms => ms <= last_ms)
 }
 
 pub data Peak is Json { at: Moment, viewers: Int }
