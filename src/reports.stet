@@ -9,8 +9,8 @@ import ./state { database, BroadcastId }
 import ./totals { Totals }
 
 pub fn add_routes(edit router: http.Router<Text>) {
-  // Each of these reads a row for every player.
-  router.with(http.Options { cpu: 10s }, group => {
+  // Each of these reads a row for every player, and each player may have named another device.
+  router.with(http.Options { cpu: 10s, memory: 2 << 30 }, group => {
     group.read("GET /broadcasts/:broadcast/totals", show_totals)
     group.read("GET /broadcasts/:broadcast/devices", list_devices)
     group.read("GET /broadcasts/:broadcast/audience", show_audience)
