@@ -10,6 +10,7 @@
   durations, but puts its viewer at the wrong place on the audience curve.
 - **Is a paused viewer part of the audience?** Here they are, while their player sends heartbeats.
 - **How long should events be kept?** Nothing is removed.
+- **Should players have to prove who they are?** They don't, so anyone can post made-up sessions.
 
 ## Rules that must always hold
 1. A session's starting, playing, paused, seeking and stalled milliseconds add up exactly to its
@@ -20,3 +21,28 @@
 5. No player is counted as two viewers at the same moment.
 6. An event that was acknowledged isn't lost.
 7. Only staff can read the figures, and only engineers can read one viewer's sessions.
+
+## Other rules
+- Events count in the order of their numbers. One that's dated before the event ahead of it is taken
+  to have happened at that event's time.
+- Figures cover the events that have arrived, so a late one can change them: a late seek takes back
+  a stall, and a late heartbeat joins two sessions. `missing_events` counts the gaps in the numbers.
+- If one number is given to two events, the earlier-dated one is kept, and a tie goes by their types.
+  If a player names two devices, the one that sorts first is kept.
+- An open session is counted up to its last event, so the last 30 seconds of a live curve read low.
+  `open_sessions` in the totals is the number who are watching now.
+- A player that's heard again after a silence begins a new session, in the state that it was in, and
+  with no new startup. After `end`, everything is ignored until `play`, which starts afresh.
+- A seek before the first frame is part of starting. A pause isn't part of any wait, so a stall with
+  a pause in the middle is two stalls.
+- A stall ended in leaving if it was the session's last, and the session closed, by `end` or by
+  silence, before the picture moved again. A pause or a seek in between doesn't change that.
+- A stall that takes no time isn't counted, unless it's the last that was heard in its session.
+- `startups.wait_ms` covers the sessions that reached a first frame. `times.starting_ms` also has the
+  waits that were abandoned or are still going on.
+- A viewer is counted from their session's first millisecond up to, but not at, its last.
+- A broadcast's times only set its curve's default range. Its totals cover all of its events.
+- A batch is refused whole if an event is malformed, is numbered over 25,000 or is dated more than a
+  day ahead. Unknown fields in it are ignored.
+- Players don't sign in, and may post from any site's page, up to 5,000 times a second from one
+  address. A device's name has up to 64 characters, and a curve up to 100,000 points.
