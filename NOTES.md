@@ -5,7 +5,9 @@
   which is three heartbeats. It's measured by the events' own times, since measuring by arrival
   would make the totals depend on arrival.
 - **How soon is "right after" a seek?** Here it's until the player has buffered the new position, and
-  for 2 seconds after that.
+  for 2 seconds after that, even if the stream has ended and been started again meanwhile. If `end`
+  comes before the position is buffered, the 2 seconds run from then, so that a seek which was given
+  up can't excuse a stall in a much later session.
 - **Can players' clocks be trusted?** Here they are. One that's hours off still gives the right
   durations, but puts its viewer at the wrong place on the audience curve.
 - **Is a paused viewer part of the audience?** Here they are, while their player sends heartbeats.
@@ -32,7 +34,9 @@
 - An open session is counted up to its last event, so the last 30 seconds of a live curve read low.
   `open_sessions` in the totals is the number who are watching now.
 - A player that's heard again after a silence begins a new session, in the state that it was in, and
-  with no new startup. After `end`, everything is ignored until `play`, which starts afresh.
+  with no new startup if it had shown a frame.
+- After `end`, no time is counted until `play`, which starts afresh. Only the viewer's latest seek is
+  remembered, including one that's made in between.
 - A seek before the first frame is part of starting. A pause isn't part of any wait, so a stall with
   a pause in the middle is two stalls.
 - A stall ended in leaving if it was the session's last, and the session closed, by `end` or by

@@ -1,7 +1,7 @@
 // Rebuilds one player's sessions from its events.
 import server/store
 import ./event { Event }
-import ./playback { Playback }
+import ./playback { Playback, Seek }
 import ./session { Session }
 
 // Players send a heartbeat every 30 seconds, so this allows for two that are lost.
@@ -10,6 +10,8 @@ pub const max_silence_ms = 90_000
 pub type History {
   pub readonly sessions: List<Session> = [],
   pub readonly is_stopped: Bool = false,  // The player has sent `end`, and no `play` since.
+  // A viewer can seek while the player is stopped, when there's no session to remember it.
+  pub readonly seek: Seek = :not_made,
 }
   // A player is never in two sessions at once.
   claim every i in 1..@sessions.size { @sessions[i - 1].last_ms <= @sessions[i].first_ms }
@@ -32,6 +34,7 @@ pub fn History.add(edit self, event: Event) {
     watched_ms(@sessions) == watched_ms(old @sessions) + event.at_ms - latest.last_ms
   }
 
+  @seek = @seek.after(event.kind, max(event.at_ms, @sessions.last()?.last_ms else 0))
   if @is_stopped and event.kind is not :play { return }
 
   if @session_begun_by(event) is some(next) {
@@ -57,7 +60,7 @@ fn History.session_begun_by(self, event: Event) -> Session? {
   // Whatever comes first begins a session, since the `play` before it may be on its way.
   latest = @sessions.last() else return Session.new(event.at_ms, Playback())
   if @is_stopped {
-    return Session.new(max(event.at_ms, latest.last_ms), Playback())
+    return Session.new(max(event.at_ms, latest.last_ms), Playback(@seek))
   }
 
   if is_silence(event.at_ms - latest.last_ms) { return Session.new(event.at_ms, latest.playback) }

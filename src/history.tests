@@ -1,3 +1,4 @@
+import ./event { Kind, UnixMs }
 import ./examples { history_of }
 import ./session { Times }
 
@@ -41,4 +42,45 @@ test "an end that follows a silence begins no session" {
 test "a clock that's set back can't make sessions overlap" {
   history = history_of([(100, :play), (900, :end), (300, :play), (950, :end)])
   expect history.bounds() == [(100, 900), (900, 950)]
+}
+
+test "buffering after a seek back into a stream that has ended isn't a stall" {
+  history = history_of([
+    (0, :play),
+    (1000, :buffer_ready),
+    (9000, :end),
+    (10_000, :seek),
+    (10_001, :play),
+    (10_500, :buffer_ready),
+    (11_000, :buffer_empty),
+    (14_000, :buffer_ready),
+    (20_000, :end),
+  ])
+
+  expect history.bounds() == [(0, 9000), (10_001, 20_000)]
+  expect history.sessions[1].times()
+    == Times { starting_ms: 499, playing_ms: 6500, seeking_ms: 3000 }
+}
+
+// Whether a player that starts again after these events is stalled when its buffer empties at 12 s.
+fn stalls_on_replay(earlier: [(UnixMs, Kind)]) -> Bool {
+  var events: List<(UnixMs, Kind)> = [(0, :buffer_ready)]
+  events.extend(earlier)
+  events.extend([(11_000, :play), (11_500, :buffer_ready), (12_000, :buffer_empty)])
+  history_of(events).sessions[1].playback.activity() is :stalled
+}
+
+test "a seek's 2 seconds run from when it lands, on either side of an end" {
+  (landed_ms, stalls) = each((10_000, false), (9999, true))
+  expect stalls_on_replay([(8000, :end), (9000, :seek), (landed_ms, :buffer_ready)]) == stalls
+  expect stalls_on_replay([(9000, :seek), (landed_ms, :buffer_ready), (10_500, :end)]) == stalls
+}
+
+test "a seek that an end cuts short excuses only the next 2 seconds" {
+  expect not stalls_on_replay([(9000, :seek), (10_000, :end)])
+  expect stalls_on_replay([(9000, :seek), (9999, :end)])
+}
+
+test "after an end, only the viewer's own seek excuses buffering" {
+  expect stalls_on_replay([(10_000, :end), (10_500, each(Kind.player_seek, Kind.buffer_ready))])
 }

@@ -3,7 +3,7 @@
 import ./event { Event, Kind }
 import ./playback { Activity }
 
-// An event that counts, at the time that it's taken to have happened.
+// An event, at the time that it's taken to have happened.
 data Heard { at_ms: Int, kind: Kind }
 
 // `moments` has an activity and its length for each gap between two events.
@@ -15,17 +15,19 @@ pub data ModelSession {
 }
 
 pub fn model_sessions(posted: [Event]) -> List<ModelSession> {
-  var sessions = List<ModelSession>(), run = List<Heard>(), is_stopped = false
+  var sessions = List<ModelSession>(), heard = List<Heard>(), began = 0, is_stopped = false
   for event in one_for_each_number(posted) {
-    if is_stopped and event.kind != :play { continue }
     before_ms = sessions.last()?.last_ms
     at_ms = max(event.at_ms, before_ms else 0)
+    index = heard.size
+    heard.push(Heard { at_ms, kind: event.kind })
+    if is_stopped and event.kind != :play { continue }
     follows_silence = before_ms is some(ms) and at_ms - ms > 90_000
-    if is_stopped { run.clear() }
+    if is_stopped { began = index }
 
     is_stopped = event.kind == :end
     if is_stopped and follows_silence { continue }
-    if run.is_empty() or follows_silence {
+    if began == index or follows_silence {
       sessions.push(ModelSession {
         first_ms: at_ms,
         last_ms: at_ms,
@@ -35,10 +37,9 @@ pub fn model_sessions(posted: [Event]) -> List<ModelSession> {
     }
 
     edit session = sessions[sessions.size - 1]
-    session.moments.push((activity_after(run), at_ms - session.last_ms))
+    session.moments.push((activity_after(heard[..index], began), at_ms - session.last_ms))
     session.last_ms = at_ms
-    run.push(Heard { at_ms, kind: event.kind })
-    session.last_activity = activity_after(run)
+    session.last_activity = activity_after(heard, began)
   }
 
   sessions
@@ -50,16 +51,17 @@ fn one_for_each_number(posted: [Event]) -> List<Event> {
   events
 }
 
-// `run` is all that has happened since the player began.
-fn activity_after(run: [Heard]) -> Activity {
+// The player last started afresh at `heard[began]`. Only a seek matters from before that.
+fn activity_after(heard: [Heard], began: Int) -> Activity {
+  run = heard[began..]
   if run.last_where(each => each.kind is :play | :pause)?.kind == :pause { return :paused }
   ready = run.find_last_where(each => each.kind == :buffer_ready) else return :starting
   if run[ready..].any(each => each.kind == :seek) { return :seeking }
-  emptied = run[ready..].first_where(each => each.kind == :buffer_empty) else return :playing
-  seek = run.find_last_where(each => each.kind == :seek) else return :stalled
-  landed =
-    run[seek..].first_where(each => each.kind == :buffer_ready) else panic("`ready` is later")
-  if emptied.at_ms - landed.at_ms <= 2000 { :seeking } else { :stalled }
+  emptied = run[ready..].find_where(each => each.kind == :buffer_empty) else return :playing
+  seek = heard.find_last_where(each => each.kind == :seek) else return :stalled
+  landed = heard[seek..].first_where(each => each.kind is :buffer_ready | :end)
+    else panic("`ready` is later")
+  if run[ready + emptied].at_ms - landed.at_ms <= 2000 { :seeking } else { :stalled }
 }
 
 pub fn ModelSession.ms_in(self, wanted: Activity) -> Int {

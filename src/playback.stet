@@ -11,8 +11,16 @@ pub const seek_grace_ms = 2000
 // What the picture is waiting for.
 pub type Wait = first_frame | seek | refill | nothing
 
-// The viewer's latest seek. It lands when the player has buffered the new position.
+// The viewer's latest seek. It lands when the player has buffered the new position, or when an
+// `end` cuts it short.
 pub type Seek = not_made | under_way | landed(UnixMs)
+
+pub fn Seek.after(self, kind: Kind, at_ms: UnixMs) -> Seek {
+  if kind is :seek { return :under_way }
+
+  // A seek lands only once, or a run of stalls could each excuse the next.
+  if self is :under_way and kind is :buffer_ready | :end { :landed(at_ms) } else { self }
+}
 
 pub type Playback {
   pub readonly is_paused: Bool = false,
@@ -23,7 +31,7 @@ pub type Playback {
 
 pub Playback is store.Row
 
-pub fn Playback.new() -> Playback { Playback {} }
+pub fn Playback.new(seek: Seek = :not_made) -> Playback { Playback { seek } }
 
 // A viewer who has paused isn't waiting for anything, whatever the buffer does.
 pub fn Playback.activity(self) -> Activity {
@@ -49,11 +57,7 @@ pub fn Playback.after(self, kind: Kind, at_ms: UnixMs) -> Playback {
       if @wait is not :nothing { return self }
       Playback { ..self, wait: if @has_just_landed(at_ms) { :seek } else { :refill } }
     }
-    :buffer_ready => {
-      // A seek lands only once, or a run of stalls could each excuse the next.
-      seek: Seek = if @seek is :under_way { :landed(at_ms) } else { @seek }
-      Playback { ..self, wait: :nothing, seek }
-    }
+    :buffer_ready => Playback { ..self, wait: :nothing, seek: @seek.after(kind, at_ms) }
     :player_seek | :quality_changed | :heartbeat | :end => self
   }
 }
