@@ -58,7 +58,7 @@ spec fn watched_ms(sessions: [Session]) -> Int {
 // Returns none if the event belongs to the latest session.
 fn History.session_begun_by(self, event: Event) -> Session? {
   // Whatever comes first begins a session, since the `play` before it may be on its way.
-  latest = @sessions.last() else return Session.new(event.at_ms, Playback())
+  latest = @sessions.last() else return Session.new(event.at_ms, Playback(@seek))
   if @is_stopped {
     return Session.new(max(event.at_ms, latest.last_ms), Playback(@seek))
   }
