@@ -4,11 +4,11 @@ import json { Json }
 import uuid { Uuid }
 import server/http { Request }
 import server/verbs { Verbs }
-import ./history { History, Status }
+import ./history { Status }
 import ./playback { Activity }
 import ./session { Session, Startup, Times }
 import ./staff { Engineer }
-import ./stalls { Outcome, Stall, stalls_in }
+import ./stalls { Outcome, Stall, stalls_in, stalls_with }
 import ./state { database, BroadcastId }
 
 pub fn add_routes(edit router: http.Router<Text>) {
@@ -94,15 +94,4 @@ fn list_stalls(
 
     StallPage { players: page.items, next: page.next }
   })
-}
-
-// If `outcome` is none, this returns them all.
-fn stalls_with(outcome: Outcome?, history: History, now: Moment) -> List<Stall> {
-  var found = List<Stall>()
-  for index, session in history.sessions {
-    found.append(stalls_in(session, history.status(index, now)))
-  }
-
-  if outcome is some(wanted) { found.retain(stall => stall.outcome == wanted) }
-  found
 }

@@ -1,7 +1,7 @@
 // Finds a session's stalls, and which of them ended in the viewer leaving.
 import json { Json }
-import ./history { Status }
-import ./session { Session }
+import ./history { History, Status }
+import ./session { Session, Span }
 
 // A viewer left in a stall if the session closed before the picture moved again. So that includes
 // one who paused or tried a seek first, as many players do by themselves when they're closed.
@@ -10,8 +10,27 @@ pub type Outcome = stayed | left | undecided
 pub data Stall is Json { at: Moment, ms: Int, outcome: Outcome }
 
 pub fn stalls_in(session: Session, status: Status) -> List<Stall> {
+  claim result.map(stall => stall.period()) == periods_in(session)
+  claim if ends_in_stall(session) { result.size > 0 }
+  claim every index, stall in result {
+    stall.outcome
+      == if index < result.size - 1 or not ends_in_stall(session) {
+        Outcome.stayed
+      } else if status is :open {
+        Outcome.undecided
+      } else {
+        Outcome.left
+      }
+  }
+
   var stalls = List<Stall>(), at_ms: Int = session.first_ms, has_recovered = true
-  for span in session.spans {
+  for at, span in session.spans {
+    invariant at_ms == session.first_ms + session.spans[..at].sum(each => each.ms)
+    invariant stalls.map(stall => stall.period())
+      == stalled_spans(session.first_ms, session.spans[..at])
+    invariant every stall in stalls { stall.outcome is :stayed }
+    invariant has_recovered == not is_frozen_after(session.spans[..at])
+
     if span.activity is :stalled {
       stalls.push(Stall { at: Moment.from_ms(at_ms), ms: span.ms, outcome: :stayed })
       has_recovered = false
@@ -33,4 +52,67 @@ pub fn stalls_in(session: Session, status: Status) -> List<Stall> {
   }
 
   stalls
+}
+
+// Lists a player's stalls. If `outcome` is none, this returns them all.
+pub fn stalls_with(outcome: Outcome?, history: History, now: Moment) -> List<Stall> {
+  claim if outcome is none {
+    result.map(stall => stall.period()) == periods(history.sessions)
+  }
+
+  claim every stall in result { periods(history.sessions).has(stall.period()) }
+
+  var found = List<Stall>()
+  for index, session in history.sessions {
+    invariant found.map(stall => stall.period()) == periods(history.sessions[..index])
+
+    found.append(stalls_in(session, history.status(index, now)))
+  }
+
+  if outcome is some(wanted) { found.retain(stall => stall.outcome == wanted) }
+  found
+}
+
+pub spec fn stalled_ms(sessions: [Session]) -> Int {
+  sessions.sum(session => session.spans.sum(span => if span.activity is :stalled {
+    span.ms
+  } else {
+    0
+  }))
+}
+
+// When a stall began, and how long it has lasted.
+pub spec data Period { from_ms: Int, ms: Int }
+
+pub spec fn Stall.period(self) -> Period { Period { from_ms: @at.ms(), ms: @ms } }
+
+pub spec fn periods(sessions: [Session]) -> [Period] {
+  sessions.flat_map(session => periods_in(session))
+}
+
+pub spec fn periods_in(session: Session) -> [Period] {
+  spans = stalled_spans(session.first_ms, session.spans)
+  has_just_stalled =
+    session.playback.activity() is :stalled and session.spans.last()?.activity != :stalled
+  if has_just_stalled { spans + [Period { from_ms: session.last_ms, ms: 0 }] } else { spans }
+}
+
+spec fn stalled_spans(first_ms: Int, spans: [Span]) -> [Period] {
+  last = spans.last() else return []
+  earlier = spans[..spans.size - 1]
+  if last.activity is not :stalled { return stalled_spans(first_ms, earlier) }
+  stalled_spans(first_ms, earlier)
+    + [Period { from_ms: first_ms + earlier.sum(each => each.ms), ms: last.ms }]
+}
+
+// Whether the picture hasn't moved since the session's last stall.
+pub spec fn ends_in_stall(session: Session) -> Bool {
+  activity = session.playback.activity()
+  activity is :stalled or (activity is not :playing and is_frozen_after(session.spans))
+}
+
+spec fn is_frozen_after(spans: [Span]) -> Bool {
+  last = spans.last() else return false
+  last.activity is :stalled
+    or (last.activity is not :playing and is_frozen_after(spans[..spans.size - 1]))
 }

@@ -1,8 +1,8 @@
 // Adds up the sessions of a broadcast, or of one kind of device.
 import json { Json }
-import ./history { Status }
+import ./history { History, Status }
 import ./session { Session, Times }
-import ./stalls { stalls_in }
+import ./stalls { ends_in_stall, periods, periods_in, stalled_ms, stalls_in }
 import ./state { Player }
 
 pub data Startups {
@@ -37,14 +37,30 @@ pub Totals is Json
 pub fn Totals.new() -> Totals { Totals {} }
 
 pub fn Totals.add_player(edit self, player: Player, now: Moment) {
+  claim @stalls.count == old @stalls.count + periods(player.history.sessions).size
+  claim @stalls.ended_in_leaving
+    == old @stalls.ended_in_leaving + times_left(player.history, player.history.sessions.size, now)
+  claim @times.stalled_ms == old @times.stalled_ms + stalled_ms(player.history.sessions)
+
   @players += 1
   @missing_events += player.missing_events()
   for index, session in player.history.sessions {
+    invariant @stalls.count == old @stalls.count + periods(player.history.sessions[..index]).size
+    invariant @stalls.ended_in_leaving
+      == old @stalls.ended_in_leaving + times_left(player.history, index, now)
+    invariant @times.stalled_ms
+      == old @times.stalled_ms + stalled_ms(player.history.sessions[..index])
+
     @add_session(session, player.history.status(index, now))
   }
 }
 
 fn Totals.add_session(edit self, session: Session, status: Status) {
+  claim @stalls.count == old @stalls.count + periods_in(session).size
+  claim @stalls.ended_in_leaving
+    == old @stalls.ended_in_leaving
+      + if status is not :open and ends_in_stall(session) { 1 } else { 0 }
+
   times = session.times()
   @sessions += 1
   if status is :open { @open_sessions += 1 }
@@ -62,9 +78,21 @@ fn Totals.add_session(edit self, session: Session, status: Status) {
     :not_needed => {}
   }
 
-  for stall in stalls_in(session, status) {
+  stalls = stalls_in(session, status)
+  for at, stall in stalls {
+    invariant @stalls.ended_in_leaving
+      == old @stalls.ended_in_leaving
+        + if at > 0 and stalls[at - 1].outcome is :left { 1 } else { 0 }
+
     @stalls.count += 1
     @stalls.longest_ms = max(@stalls.longest_ms, stall.ms)
     if stall.outcome is :left { @stalls.ended_in_leaving += 1 }
   }
+}
+
+// How many of a player's first `count` sessions have closed in a stall.
+spec fn times_left(history: History, count: Int, now: Moment) -> Int {
+  last = history.sessions.get(count - 1) else return 0
+  has_left = history.status(count - 1, now) is not :open and ends_in_stall(last)
+  times_left(history, count - 1, now) + if has_left { 1 } else { 0 }
 }

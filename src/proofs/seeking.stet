@@ -1,7 +1,39 @@
 // Buffering right after a viewer's own seek never counts as a stall. The server doesn't call this.
 import ../event { Event }
 import ../history { History }
-import ../session { Session }
+import ../stalls { Outcome, periods, periods_in, stalled_ms, stalls_with }
+import ../state { Player }
+import ../totals { Totals }
+
+// Whatever came before the seek, and however long the buffering lasts, it adds nothing to the
+// reports. That's so at each point along the way too, since `later` can stop anywhere.
+// - The viewer may still leave in a stall that began before the seek.
+pub fn seek_causes_no_stall(
+  before: Player,
+  seek: Event,
+  later: [Event],
+  outcome: Outcome?,
+  now: Moment,
+) -> ProofOnly<Bool> {
+  proved require seek.kind is :seek and buffers_only_right_away(later)
+  claim result
+
+  var at_seek = copy before
+  add(edit at_seek.history, seek)
+  var after = copy at_seek
+  add_all(edit after.history, later)
+
+  adds_no_time = totals_of(after, now).times.stalled_ms == totals_of(at_seek, now).times.stalled_ms
+  adds_no_count = totals_of(after, now).stalls.count <= totals_of(before, now).stalls.count
+  listed = stalls_with(outcome, after.history, now)
+  earlier = stalls_with(none, at_seek.history, now)
+  proof_only(
+    adds_no_time
+      and adds_no_count
+      and not is_stalled(after.history)
+      and every stall in listed { earlier.map(each => each.period()).has(stall.period()) }
+  )
+}
 
 // Each time that the buffer empties, either the seek hasn't landed yet, or the player's clock
 // hasn't gone more than 2 seconds past the time that it did.
@@ -15,34 +47,20 @@ spec fn buffers_only_right_away(events: [Event]) -> Bool {
   }
 }
 
-spec fn stalled_ms(history: History) -> Int {
-  history.sessions.sum(session => session.spans.sum(span => if span.activity is :stalled {
-    span.ms
-  } else {
-    0
-  }))
+fn totals_of(player: Player, now: Moment) -> Totals {
+  var totals = Totals()
+  totals.add_player(player, now)
+  totals
 }
 
-spec fn latest(history: History) -> Session { history.sessions[history.sessions.size - 1] }
-spec fn last_ms(history: History) -> Int { history.sessions.last()?.last_ms else 0 }
+fn add_all(edit history: History, later: [Event]) {
+  proved require history.seek is :under_way and follows_seek(history)
+  proved require buffers_only_right_away(later)
+  claim follows_seek(history) and has_same_stalls(history, old history)
 
-// Whatever came before the seek, and however long the buffering lasts, the player isn't stalled and
-// gains no stall time. That's so at each point along the way too, since `later` can stop anywhere.
-pub fn seek_causes_no_stall(take before: History, seek: Event, later: [Event]) -> ProofOnly<Bool> {
-  proved require seek.kind is :seek and buffers_only_right_away(later)
-  claim result
-
-  var history = before
-  history.add(seek)
-  spec stalled_at_seek = stalled_ms(history)
   spec var landing = 0  // the event at which the latest seek landed
   for at, event in later {
-    invariant stalled_ms(history) == stalled_at_seek
-    invariant history.is_stopped
-      or (history.sessions.size > 0
-        and latest(history).playback.wait is not :refill
-        and latest(history).playback.seek == history.seek)
-    invariant history.seek is not :not_made
+    invariant follows_seek(history) and has_same_stalls(history, old history)
     invariant if history.seek is :landed(ms) {
       0 <= landing < at
         and later[landing].kind is :buffer_ready | :end
@@ -51,11 +69,39 @@ pub fn seek_causes_no_stall(take before: History, seek: Event, later: [Event]) -
     }
 
     spec landing = if history.seek is :under_way { at } else { landing }
-    history.add(event)
+    add(edit history, event)
+  }
+}
+
+fn add(edit history: History, event: Event) {
+  claim if not is_stalled(old history) and not is_stalled(history) {
+    has_same_stalls(history, old history)
   }
 
-  proof_only(
-    (history.is_stopped or latest(history).playback.activity() is not :stalled)
-      and stalled_ms(history) == stalled_at_seek
-  )
+  claim if event.kind is :seek {
+    periods(history.sessions).size <= periods(old history.sessions).size
+  }
+
+  history.add(event)
 }
+
+// The viewer has made a seek, and the picture isn't waiting for anything that would be a stall.
+spec fn follows_seek(history: History) -> Bool {
+  if history.seek is :not_made { return false }
+  history.is_stopped
+    or (history.sessions.last() is some(latest)
+      and latest.playback.wait is not :refill
+      and latest.playback.seek == history.seek)
+}
+
+spec fn is_stalled(history: History) -> Bool {
+  not history.is_stopped
+    and history.sessions.last() is some(latest)
+    and latest.playback.activity() is :stalled
+}
+
+spec fn has_same_stalls(a: History, b: History) -> Bool {
+  periods(a.sessions) == periods(b.sessions) and stalled_ms(a.sessions) == stalled_ms(b.sessions)
+}
+
+spec fn last_ms(history: History) -> Int { history.sessions.last()?.last_ms else 0 }
