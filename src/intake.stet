@@ -13,6 +13,11 @@ pub fn record(
 ) -> Player {
   claim takes_in((old state).events, state.events, broadcast, id, batch)
 
+  // A post changes nothing of any other player, or in any other broadcast.
+  claim leaves_others((old state).events, state.events, broadcast, id)
+  claim state.players.differs_only_at((old state).players, (broadcast, id))
+  claim identical(state, State { ..old state, players: state.players, events: state.events })
+
   var player = state.players.get((broadcast, id)) else unheard(device)
 
   // If a player names two devices, the choice can't depend on which came first.
@@ -37,10 +42,12 @@ pub fn record(
 // Returns those that were stored, which leaves out repeats and any that are outranked.
 fn keep(edit events: Events, broadcast: Str, id: Uuid, batch: [Event]) -> List<Event> {
   claim takes_in(old events, events, broadcast, id, batch)
+  claim leaves_others(old events, events, broadcast, id)
 
   var stored = List<Event>()
   for at, event in batch {
     invariant takes_in(old events, events, broadcast, id, batch[..at])
+    invariant leaves_others(old events, events, broadcast, id)
 
     key = (broadcast, id, event.seq)
     if events.get(key) is some(held) and not event.outranks(held) { continue }
@@ -62,6 +69,13 @@ fn advance(edit player: Player, event: Event) {
   player.event_count += 1
   player.last_seq = event.seq
   if event.seq == player.next_seq { player.next_seq += 1 }
+}
+
+// Only this player's events, in this broadcast, may differ.
+spec fn leaves_others(before: Events, after: Events, broadcast: Str, id: Uuid) -> Bool {
+  every key: (Text, Uuid, Int) {
+    (key.0 == broadcast and key.1 == id) or after.row(key) == before.row(key)
+  }
 }
 
 // If `before` held what it should for the events that had arrived, `after` does with `batch` too.
