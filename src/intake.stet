@@ -2,6 +2,10 @@
 import uuid { Uuid }
 import ./event { Event }
 import ./history { History }
+import ./replay {
+  describes, events_of, is_ascending, is_filed_by_number, is_up_to_date, only_one_list,
+  stays_up_to_date,
+}
 import ./state { Device, Events, Player, State }
 
 pub fn record(
@@ -12,6 +16,16 @@ pub fn record(
   batch: [Event],
 ) -> Player {
   claim takes_in((old state).events, state.events, broadcast, id, batch)
+
+  // The player's row follows from its events, whether they were appended or it was rebuilt.
+  claim stays_up_to_date(old state, state)
+  claim state.players.row((broadcast, id)) == result
+  claim result.device
+    == if (old state).players.row((broadcast, id)) is some(was) and was.device <= device {
+      was.device
+    } else {
+      device
+    }
 
   // A post changes nothing of any other player, or in any other broadcast.
   claim leaves_others((old state).events, state.events, broadcast, id)
@@ -25,14 +39,16 @@ pub fn record(
 
   // An event that comes after all the others is added to the sessions as they are. A late one may
   // change anything after it, so they're rebuilt.
-  var has_late_event = false
-  for event in keep(edit state.events, broadcast, id, batch).sorted_by(each => each.seq) {
-    if event.seq > player.last_seq { advance(edit player, event) } else { has_late_event = true }
-  }
-
-  if has_late_event {
-    player = unheard(player.device)
-    for row in state.events.all().under((broadcast, id)) { advance(edit player, row.value()) }
+  spec was_up_to_date = is_up_to_date(state, broadcast, id)
+  spec earlier = events_of(state.events, broadcast, id)
+  stored = keep(edit state.events, broadcast, id, batch).sorted_by(each => each.seq)
+  if append(edit player, stored) {
+    prove if was_up_to_date { describes(player, earlier + stored) }
+    prove if was_up_to_date { earlier + stored == events_of(state.events, broadcast, id) } by {
+      appended_events_come_last(stored, (old state).events, state.events, broadcast, id)
+    }
+  } else {
+    player = rebuilt(state.events, broadcast, id, player.device)
   }
 
   state.players.put((broadcast, id), player)
@@ -43,11 +59,13 @@ pub fn record(
 fn keep(edit events: Events, broadcast: Str, id: Uuid, batch: [Event]) -> List<Event> {
   claim takes_in(old events, events, broadcast, id, batch)
   claim leaves_others(old events, events, broadcast, id)
+  claim are_changes(result, old events, events, broadcast, id)
 
   var stored = List<Event>()
   for at, event in batch {
     invariant takes_in(old events, events, broadcast, id, batch[..at])
     invariant leaves_others(old events, events, broadcast, id)
+    invariant are_changes(stored, old events, events, broadcast, id)
 
     key = (broadcast, id, event.seq)
     if events.get(key) is some(held) and not event.outranks(held) { continue }
@@ -58,17 +76,123 @@ fn keep(edit events: Events, broadcast: Str, id: Uuid, batch: [Event]) -> List<E
   stored
 }
 
+// Returns false if it meets an event that's late, and the player is then only partly advanced.
+fn append(edit player: Player, events: [Event]) -> Bool {
+  claim every earlier: [Event] {
+    if result and describes(old player, earlier) { describes(player, earlier + events) }
+  }
+
+  for at, event in events {
+    invariant every earlier: [Event] {
+      if describes(old player, earlier) { describes(player, earlier + events[..at]) }
+    }
+
+    if event.seq <= player.last_seq { return false }
+    advance(edit player, event)
+  }
+
+  true
+}
+
+fn rebuilt(events: Events, broadcast: Str, id: Uuid, device: Device) -> Player {
+  claim result.device == device
+  claim if is_filed_by_number(events, broadcast, id) {
+    describes(result, events_of(events, broadcast, id))
+  }
+
+  var player = unheard(device)
+  spec var seen: [Event] = []
+  for row in events.all().under((broadcast, id)) {
+    invariant describes(player, seen) and player.device == device
+    invariant every key: (Text, Uuid, Int) {
+      if _rest.rows_left().get(key) is some(left) {
+        key.0 == broadcast and key.1 == id and events.row(key) == left
+      }
+    }
+
+    invariant if is_filed_by_number(events, broadcast, id) {
+      every event: Event {
+        seen.has(event)
+          == (events.row((broadcast, id, event.seq)) == event
+            and not _rest.rows_left().has((broadcast, id, event.seq)))
+      }
+    }
+
+    event = row.value()
+    advance(edit player, event)
+    spec seen = seen + [event]
+  }
+
+  prove if is_filed_by_number(events, broadcast, id) {
+    seen == events_of(events, broadcast, id)
+  } by {
+    only_one_list(seen, events, broadcast, id)
+  }
+
+  player
+}
+
 fn unheard(device: Device) -> Player {
+  claim describes(result, [])
+
   Player { device, history: History(), event_count: 0, last_seq: 0, next_seq: 1 }
 }
 
 fn advance(edit player: Player, event: Event) {
   require event.seq > player.last_seq
+  claim every earlier: [Event] {
+    if describes(old player, earlier) { describes(player, earlier + [event]) }
+  }
 
   player.history.add(event)
   player.event_count += 1
   player.last_seq = event.seq
   if event.seq == player.next_seq { player.next_seq += 1 }
+}
+
+// Each of `stored` has a row under its number, and each row that changed is one of them.
+spec fn are_changes(
+  stored: [Event],
+  before: Events,
+  after: Events,
+  broadcast: Str,
+  id: Uuid,
+) -> Bool {
+  (every event in stored {
+    after.row((broadcast, id, event.seq)) is some(kept)
+      and kept.seq == event.seq
+      and stored.has(kept)
+  })
+    and every seq: Int {
+      after.row((broadcast, id, seq)) == before.row((broadcast, id, seq))
+        or (after.row((broadcast, id, seq)) is some(kept) and kept.seq == seq and stored.has(kept))
+    }
+}
+
+proof fn appended_events_come_last(
+  stored: [Event],
+  before: Events,
+  after: Events,
+  broadcast: Str,
+  id: Uuid,
+) {
+  require are_changes(stored, before, after, broadcast, id)
+  require is_ascending(events_of(before, broadcast, id) + stored)
+  claim events_of(before, broadcast, id) + stored == events_of(after, broadcast, id)
+
+  earlier = events_of(before, broadcast, id)
+  all = earlier + stored
+  prove every a in all {
+    every b in all { a.seq != b.seq or a == b }
+  }
+
+  prove every a in earlier {
+    every b in stored { a.seq < b.seq }
+  }
+
+  prove every event in earlier { after.row((broadcast, id, event.seq)) == event }
+  prove every event in stored { after.row((broadcast, id, event.seq)) == event }
+  only_one_list(all, after, broadcast, id)
 }
 
 // Only this player's events, in this broadcast, may differ.

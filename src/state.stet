@@ -4,6 +4,7 @@ import server/saved_state
 import server/store
 import ./event { Event }
 import ./history { History }
+import ./replay { stays_up_to_date }
 
 const id_characters = ascii_set("abcdefghijklmnopqrstuvwxyz0123456789-")
 
@@ -54,5 +55,10 @@ pub State is saved_state.Stored {
 
     kept_events = tx.keeps_rule("an event gives way only to one that outranks it", none_lost)
     proved require kept_events
+
+    // No route lets a player's row fall out of step with its events. That's too slow to guard.
+    if not tx.skips_proof {
+      proved require stays_up_to_date(before, after)
+    }
   }
 }
