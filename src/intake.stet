@@ -203,7 +203,13 @@ spec fn leaves_others(before: Events, after: Events, broadcast: Str, id: Uuid) -
 }
 
 // If `before` held what it should for the events that had arrived, `after` does with `batch` too.
-spec fn takes_in(before: Events, after: Events, broadcast: Str, id: Uuid, batch: [Event]) -> Bool {
+pub spec fn takes_in(
+  before: Events,
+  after: Events,
+  broadcast: Str,
+  id: Uuid,
+  batch: [Event],
+) -> Bool {
   every arrived: [Event] {
     every seq: Int {
       if is_kept_of(arrived, seq, before.row((broadcast, id, seq))) {
@@ -214,7 +220,7 @@ spec fn takes_in(before: Events, after: Events, broadcast: Str, id: Uuid, batch:
 }
 
 // Whether `kept` is what should be stored under a number, once these events have arrived.
-spec fn is_kept_of(arrived: [Event], seq: Int, kept: Event?) -> Bool {
+pub spec fn is_kept_of(arrived: [Event], seq: Int, kept: Event?) -> Bool {
   best = kept else return every event in arrived { event.seq != seq }
   best.seq == seq
     and arrived.has(best)
