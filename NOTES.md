@@ -29,6 +29,8 @@
   to have happened at that event's time.
 - Figures cover the events that have arrived, so a late one can change them: a late seek takes back
   a stall, and a late heartbeat joins two sessions. `missing_events` counts the gaps in the numbers.
+- After a release that changes how events are read, stored sessions are rebuilt in the background.
+  Until that's done, reports mix the old rules with the new.
 - If one number is given to two events, the earlier-dated one is kept, and a tie goes by their types.
   If a player names two devices, the one that sorts first is kept.
 - An open session is counted up to its last event, so the last 30 seconds of a live curve read low.

@@ -55,6 +55,20 @@ pub fn record(
   player
 }
 
+// Works a player's row out again from its events, whatever it held.
+pub fn rebuild(edit state: State, broadcast: Str, id: Uuid) -> Player {
+  claim if is_filed_by_number(state.events, broadcast, id) { is_up_to_date(state, broadcast, id) }
+  claim (old state).players.row((broadcast, id))?.device
+    == state.players.row((broadcast, id))?.device
+  claim state.players.differs_only_at((old state).players, (broadcast, id))
+  claim identical(state, State { ..old state, players: state.players })
+
+  stored = state.players.get((broadcast, id)) else panic("the player has posted")
+  player = rebuilt(state.events, broadcast, id, stored.device)
+  if player != stored { state.players.put((broadcast, id), player) }
+  player
+}
+
 // Returns those that were stored, which leaves out repeats and any that are outranked.
 fn keep(edit events: Events, broadcast: Str, id: Uuid, batch: [Event]) -> List<Event> {
   claim takes_in(old events, events, broadcast, id, batch)

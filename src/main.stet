@@ -11,6 +11,7 @@ import server/saved_state_disk
 import ./broadcasts
 import ./inspect
 import ./players
+import ./rebuild
 import ./reports
 import ./staff
 import ./state { database }
@@ -20,6 +21,7 @@ fn add_routes(edit router: http.Router<Text>) {
   players.add_routes(edit router)
   reports.add_routes(edit router)
   inspect.add_routes(edit router)
+  rebuild.add_job(edit router)
   router.health("/healthz", () => true)
 }
 

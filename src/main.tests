@@ -1,22 +1,23 @@
 // These tests run the real server on a simulated network, disk and clock.
 import json
 import tasks
+import server/rules
 import server/scenarios {
-  Reply, TestClient, anonymous, as_user, kill, move_clock, power_loss, start,
+  Reply, TestClient, anonymous, as_user, becomes_true, kill, move_clock, power_loss, start,
 }
+import ./examples { add_outdated_player }
 
 with scenarios
 
 const editor_token = "editor-token-for-the-tests"
 const engineer_token = "engineer-token-for-the-tests"
 
-fn with_server(scene: fn()) {
-  tokens: List<Text> = [
-    "EDITOR_TOKENS=aino:{editor_token}",
-    "ENGINEER_TOKENS=eero:{engineer_token}",
-  ]
-  scenarios.run(main, settings: tokens, scene)
-}
+const token_settings: List<Text> = [
+  "EDITOR_TOKENS=aino:{editor_token}",
+  "ENGINEER_TOKENS=eero:{engineer_token}",
+]
+
+fn with_server(scene: fn()) { scenarios.run(main, settings: token_settings, scene) }
 
 fn with_token(name: Str, token: Str) -> TestClient {
   as_user(name).with_header("authorization", "Bearer {token}")
@@ -303,5 +304,34 @@ test "whatever fails, a player has to repeat only the posts that weren't acknowl
     power_loss()
     start([])
     expect has_all_parts()
+  })
+}
+
+fn store_outdated_players() {
+  with saved_state.Store = saved_state_disk.open(database) {
+    database.change(rules.no_caller(), (state, _) => {
+      if state.players.size() > 0 { return }
+      for number in 0..150 { add_outdated_player(edit state, "gala", number) }
+    })
+  }
+}
+
+fn main_on_outdated_data() -> u8 {
+  store_outdated_players() catch _ { return 1 }
+  main()
+}
+
+test "stalls that older rules stored are taken back once the server has started" {
+  scenarios.run(main_on_outdated_data, settings: token_settings, () => {
+    _ = add_gala()
+    statuses = tasks.map_index(3, i => post(i * 70, "tv", [(8, 0, "heartbeat")]).status())
+    expect statuses.all(status => status == 200)
+    power_loss()
+    start([])
+
+    totals = "/broadcasts/gala/totals"
+    expect becomes_true(1m, () => editor().get(totals).int_at("stalls.count") == 0)
+    expect editor().get(totals).int_at("times.seeking_ms") == 150 * 3000
+    expect post(140, "tv", [(9, 0, "heartbeat")]).int_at("next_seq") == 10
   })
 }

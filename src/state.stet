@@ -29,10 +29,14 @@ pub fn Player.missing_events(self) -> Int { @last_seq - @event_count }
 // Keyed by the broadcast, the player and the event's number.
 pub type Events = store.Table<(Text, Uuid, Int), Event, store.OnDisk>
 
+// Every player's row follows this version of the rules, apart from any after `resume_after`.
+pub data Rebuild { rules_version: Int = 1, resume_after: (Text, Uuid)? = none }
+
 pub type State {
   pub broadcasts: store.Table<Text, Broadcast> = store.Table(),
   pub players: store.Table<(Text, Uuid), Player, store.OnDisk> = store.Table(),  // by broadcast
   pub events: Events = store.Table(),
+  pub rebuild: Rebuild = Rebuild {},
 }
 
 pub State is store.Tables
@@ -43,7 +47,7 @@ pub State is saved_state.Stored {
   // This runs after every change, whichever route made it. If a rule is broken, nothing is saved.
   fn rules(before: State, after: State, edit tx: saved_state.Tx) {
     // A new table won't compile until it's listed here. Give it a rule, or write `name: _`.
-    State { broadcasts, players: _, events } = after
+    State { broadcasts, players: _, events, rebuild: _ } = after
 
     by_staff = broadcasts.all_changes(before.broadcasts, (_, _, _) => tx.user_id != "")
     tx.guard_rule("only staff can change a broadcast", by_staff)
