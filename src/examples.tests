@@ -1,9 +1,12 @@
 // Helpers for the tests of several modules.
+import random
 import uuid { Uuid }
-import ./event { Event, Kind, UnixMs }
+import ./event { Event, Kind, Seq, UnixMs }
 import ./history { History }
 import ./intake
 import ./state { State }
+
+pub fn event_at(seq: Seq, at_ms: UnixMs, kind: Kind) -> Event { Event { seq, at_ms, kind } }
 
 pub fn history_of(events: [(UnixMs, Kind)]) -> History {
   var history = History()
@@ -32,4 +35,27 @@ pub fn add_outdated_player(edit state: State, broadcast: Str, number: Int) {
   var player = intake.record(edit state, broadcast, player_id(number), "tv", events)
   player.history = history_of(timed.filter(((_, kind)) => kind != :seek))
   state.players.put((broadcast, player_id(number)), player)
+}
+
+// These fall on both sides of each limit in the rules, and some set the clock back.
+const gaps_ms = [0, 0, 1, 500, 1500, 1999, 2000, 2001, 30_000, 90_000, 90_001, -700]
+
+// Buffering comes up more often than the rest, so that most runs have stalls.
+const kinds: List<Kind> =
+  Kind.all + [:play, :seek, :buffer_empty, :buffer_empty, :buffer_ready, :buffer_ready]
+
+// A player's events, with some lost, some repeated and some numbers given twice.
+pub fn random_events(edit rng: random.Rng, from_ms: Int = 100_000) -> List<Event> {
+  var events = List<Event>(), at_ms = from_ms
+  for seq in 1..=1 + rng.below(40) {
+    at_ms += gaps_ms[rng.below(gaps_ms.size)]
+    if seq > 1 and rng.below(10) == 0 { continue }
+    events.push(event_at(seq, at_ms, kinds[rng.below(kinds.size)]))
+    if rng.below(10) == 0 { events.push(events[rng.below(events.size)]) }
+    if rng.below(10) == 0 {
+      events.push(event_at(seq, at_ms + rng.below(2), kinds[rng.below(kinds.size)]))
+    }
+  }
+
+  events
 }

@@ -1,11 +1,10 @@
+import json
 import random
-import ./event { Kind }
-import ./examples { history_of }
-import ./model { model_sessions }
+import ./examples { event_at, history_of, random_events }
+import ./model { ModelPlayer, model_player, model_sessions, model_totals }
 import ./playback { Activity }
+import ./stalls { stalls_with }
 import ./totals { Totals }
-
-fn event_at(seq: event.Seq, at_ms: event.UnixMs, kind: Kind) -> Event { Event { seq, at_ms, kind } }
 
 fn after_posts(posts: [(Device, List<Event>)]) -> Player {
   var state = State {}
@@ -37,29 +36,6 @@ test "a number or a device that's given twice comes out the same either way" {
   player = after_posts([one, other])
   expect player == after_posts([other, one])
   expect player.device == "phone" and player.history == history_of([(5, :play)])
-}
-
-// These fall on both sides of each limit in the rules, and some set the clock back.
-const gaps_ms = [0, 0, 1, 500, 1500, 1999, 2000, 2001, 30_000, 90_000, 90_001, -700]
-
-// Buffering comes up more often than the rest, so that most runs have stalls.
-const kinds: List<Kind> =
-  Kind.all + [:play, :seek, :buffer_empty, :buffer_empty, :buffer_ready, :buffer_ready]
-
-// A player's events, with some lost, some repeated and some numbers given twice.
-fn random_events(edit rng: random.Rng) -> List<Event> {
-  var events = List<Event>(), at_ms = 100_000
-  for seq in 1..=1 + rng.below(40) {
-    at_ms += gaps_ms[rng.below(gaps_ms.size)]
-    if seq > 1 and rng.below(10) == 0 { continue }
-    events.push(event_at(seq, at_ms, kinds[rng.below(kinds.size)]))
-    if rng.below(10) == 0 { events.push(events[rng.below(events.size)]) }
-    if rng.below(10) == 0 {
-      events.push(event_at(seq, at_ms + rng.below(2), kinds[rng.below(kinds.size)]))
-    }
-  }
-
-  events
 }
 
 fn posted_in_batches(edit rng: random.Rng, events: [Event]) -> Player {
@@ -101,6 +77,30 @@ test "sessions and stalls agree with a plain model" (seed: u64) {
 
   var totals = Totals()
   totals.add_player(player, Moment.epoch() + 24h)
-  expect totals.stalls.count == model.sum(each => each.stall_count())
+  expect totals.stalls.count == model.sum(each => each.stalls(86_400_000).size)
   expect totals.stalls.ended_in_leaving == model.count(each => each.ends_in_stall())
+}
+
+test "all the totals and stalls of several players agree with a plain model" (seed: u64) {
+  var rng = random.new(seed), players = List<Player>(), models = List<ModelPlayer>()
+  for _ in 0..1 + rng.below(4) {
+    var events = random_events(edit rng)
+    rng.shuffle(edit events)
+    players.push(posted_in_batches(edit rng, events))
+    models.push(model_player(["tv"], events))
+  }
+
+  // Look just before each player falls silent, and just after.
+  for each in models {
+    for gap_ms in [90_000, 90_001] {
+      now = Moment.from_ms(each.last_ms() + gap_ms)
+      var totals = Totals()
+      for index, player in players {
+        totals.add_player(player, now)
+        expect stalls_with(none, player.history, now) == models[index].stalls(now.ms())
+      }
+
+      expect json.encode(totals) == json.encode(model_totals(models, now.ms()))
+    }
+  }
 }

@@ -1,7 +1,11 @@
 // A slow, plain version of the rules in README.md, which calls none of the real code. It keeps no
 // state, and answers each question by looking back over the events.
+import json { Json }
 import ./event { Event, Kind }
 import ./playback { Activity }
+import ./session { Times }
+import ./stalls { Stall }
+import ./totals { Stalls, Startups }
 
 // An event, at the time that it's taken to have happened.
 data Heard { at_ms: Int, kind: Kind }
@@ -12,6 +16,9 @@ pub data ModelSession {
   last_ms: Int,
   moments: List<(Activity, Int)>,
   last_activity: Activity,
+  needs_first_frame: Bool,
+  kinds: List<Kind> = [],
+  is_followed: Bool = false,  // The player was heard from again, after this session.
 }
 
 pub fn model_sessions(posted: [Event]) -> List<ModelSession> {
@@ -25,6 +32,7 @@ pub fn model_sessions(posted: [Event]) -> List<ModelSession> {
     follows_silence = before_ms is some(ms) and at_ms - ms > 90_000
     if is_stopped { began = index }
 
+    if follows_silence { sessions[sessions.size - 1].is_followed = true }
     is_stopped = event.kind == :end
     if is_stopped and follows_silence { continue }
     if began == index or follows_silence {
@@ -33,12 +41,14 @@ pub fn model_sessions(posted: [Event]) -> List<ModelSession> {
         last_ms: at_ms,
         moments: [],
         last_activity: :starting,
+        needs_first_frame: not heard[began..index].any(each => each.kind == :buffer_ready),
       })
     }
 
     edit session = sessions[sessions.size - 1]
     session.moments.push((activity_after(heard[..index], began), at_ms - session.last_ms))
     session.last_ms = at_ms
+    session.kinds.push(event.kind)
     session.last_activity = activity_after(heard, began)
   }
 
@@ -68,16 +78,102 @@ pub fn ModelSession.ms_in(self, wanted: Activity) -> Int {
   @moments.sum(((activity, ms)) => if activity == wanted { ms } else { 0 })
 }
 
-// The activities in order, without repeats.
-fn ModelSession.story(self) -> List<Activity> {
-  var story = @moments.filter(((_, ms)) => ms > 0).map(((activity, _)) => activity)
-  story.push(@last_activity)
-  story.dedup()
+// The activities in order, without repeats, each with its length.
+fn ModelSession.story(self) -> List<(Activity, Int)> {
+  var moments = @moments.filter(((_, ms)) => ms > 0), story = List<(Activity, Int)>()
+  moments.push((@last_activity, 0))
+  for run in moments.chunks_by(((activity, _)) => activity) {
+    story.push((run[0].0, run.sum(((_, ms)) => ms)))
+  }
+
   story
 }
 
-pub fn ModelSession.stall_count(self) -> Int { @story().count(each => each == :stalled) }
-
 pub fn ModelSession.ends_in_stall(self) -> Bool {
-  @story().last_where(each => each is :stalled | :playing) == :stalled
+  @story().last_where(((activity, _)) => activity is :stalled | :playing) is some((:stalled, _))
+}
+
+fn ModelSession.is_open(self, now_ms: Int) -> Bool {
+  not @kinds.has(:end) and not @is_followed and now_ms <= @last_ms + 90_000
+}
+
+pub fn ModelSession.stalls(self, now_ms: Int) -> List<Stall> {
+  story = @story()
+  var found = List<Stall>()
+  for index, (activity, ms) in story {
+    if activity != :stalled { continue }
+    has_gone_on = story[index + 1..].any(((later, _)) => later is :stalled | :playing)
+    found.push(Stall {
+      at: Moment.from_ms(@first_ms + story[..index].sum(each => each.1)),
+      ms,
+      outcome: if has_gone_on { :stayed } else if @is_open(now_ms) { :undecided } else { :left },
+    })
+  }
+
+  found
+}
+
+pub data ModelPlayer { device: Text, sessions: List<ModelSession>, missing_events: Int }
+
+pub fn model_player(devices: [Text], posted: [Event]) -> ModelPlayer {
+  numbers = posted.map(event => Int(event.seq))
+  expected = List.filled_by(numbers.max() else 0, i => i + 1)
+  ModelPlayer {
+    device: devices.sorted()[0],
+    sessions: model_sessions(posted),
+    missing_events: expected.count(seq => not numbers.has(seq)),
+  }
+}
+
+pub fn ModelPlayer.last_ms(self) -> Int { @sessions[@sessions.size - 1].last_ms }
+
+pub fn ModelPlayer.stalls(self, now_ms: Int) -> List<Stall> {
+  @sessions.flat_map(each => each.stalls(now_ms))
+}
+
+pub data ModelTotals is Json {
+  players: Int,
+  sessions: Int,
+  open_sessions: Int,
+  length_ms: Int,
+  times: Times,
+  startups: Startups,
+  stalls: Stalls,
+  quality_changes: Int,
+  missing_events: Int,
+}
+
+pub fn model_totals(players: [ModelPlayer], now_ms: Int) -> ModelTotals {
+  sessions = players.flat_map(player => player.sessions)
+  found = players.flat_map(player => player.stalls(now_ms))
+  starts = sessions.filter(each => each.needs_first_frame)
+  waits = starts.filter(each => each.kinds.has(:buffer_ready)).map(each => each.ms_in(:starting))
+  ModelTotals {
+    players: players.size,
+    sessions: sessions.size,
+    open_sessions: sessions.count(each => each.is_open(now_ms)),
+    length_ms: sessions.sum(each => each.last_ms - each.first_ms),
+    times: Times {
+      starting_ms: sessions.sum(each => each.ms_in(:starting)),
+      playing_ms: sessions.sum(each => each.ms_in(:playing)),
+      paused_ms: sessions.sum(each => each.ms_in(:paused)),
+      seeking_ms: sessions.sum(each => each.ms_in(:seeking)),
+      stalled_ms: sessions.sum(each => each.ms_in(:stalled)),
+    },
+    startups: Startups {
+      count: waits.size,
+      wait_ms: waits.sum(),
+      longest_wait_ms: waits.max() else 0,
+      abandoned: starts.count(
+        each => not each.kinds.has(:buffer_ready) and not each.is_open(now_ms)
+      ),
+    },
+    stalls: Stalls {
+      count: found.size,
+      longest_ms: found.map(stall => stall.ms).max() else 0,
+      ended_in_leaving: found.count(stall => stall.outcome == :left),
+    },
+    quality_changes: sessions.sum(each => each.kinds.count(kind => kind == :quality_changed)),
+    missing_events: players.sum(player => player.missing_events),
+  }
 }
