@@ -1,11 +1,15 @@
 // These tests run the real server on a simulated network, disk and clock.
 import json
+import random
 import tasks
 import server/rules
 import server/scenarios {
   Reply, TestClient, anonymous, as_user, becomes_true, kill, move_clock, power_loss, start,
 }
-import ./examples { add_outdated_player }
+import ./event { Event }
+import ./examples { add_outdated_player, player_id, random_events }
+import ./model { ModelPlayer, model_player, model_totals }
+import ./stalls { Outcome }
 
 with scenarios
 
@@ -334,4 +338,102 @@ test "stalls that older rules stored are taken back once the server has started"
     expect editor().get(totals).int_at("times.seeking_ms") == 150 * 3000
     expect post(140, "tv", [(9, 0, "heartbeat")]).int_at("next_seq") == 10
   })
+}
+
+data Viewer { broadcast: Text, number: Int, model: ModelPlayer }
+data Batch is json.Json { device: Text, events: List<Event> }
+
+const device_names: List<Text> = ["phone", "tablet", "tv"]
+
+// Two broadcasts' players share their ids, and a few name a second device. All post at once.
+fn post_a_random_night(edit rng: random.Rng) -> List<Viewer> {
+  var viewers = List<Viewer>(), posts = List<(Text, Batch)>()
+  for broadcast in ["gala", "gala-2"] {
+    _ = editor().put("/broadcasts/{broadcast}", gala)
+    for number in 0..2 + rng.below(4) {
+      var events = random_events(edit rng, from_ms: nine_oclock), named = List<Text>()
+      if rng.below(2) == 0 { rng.shuffle(edit events) }
+      usual = rng.below(3)
+      for batch in events.chunks(6 + rng.below(10)) {
+        device = device_names[if rng.below(6) == 0 { rng.below(3) } else { usual }]
+        named.push(device)
+        path = "/broadcasts/{broadcast}/players/{player_id(number)}/events"
+        posts.push((path, Batch { device, events: batch }))
+      }
+
+      viewers.push(Viewer { broadcast, number, model: model_player(named, events) })
+    }
+  }
+
+  rng.shuffle(edit posts)
+  statuses =
+    tasks.map_index(posts.size, i => anonymous().post(posts[i].0, json.encode(posts[i].1)).status())
+  expect statuses.all(status => status == 200)
+  viewers
+}
+
+test "every report on a random night agrees with a plain model" (seed: u64) {
+  set_time_limit(120s)
+  with_server(() => {
+    var rng = random.new(seed)
+    everyone = post_a_random_night(edit rng)
+    move_clock(Duration.from_seconds(rng.below(600)))
+
+    // Requests take a little time, so don't ask just as a session falls silent.
+    while everyone.any(each => 0 <= each.model.last_ms() + 90_000 - Clock.now().ms() < 1000) {
+      move_clock(1s)
+    }
+
+    now_ms = Clock.now().ms()
+    for broadcast, viewers in everyone.group_by(each => copy each.broadcast) {
+      (path, models) = ("/broadcasts/{broadcast}", viewers.map(each => each.model))
+      expect editor().get("{path}/totals").body == json.encode(model_totals(models, now_ms))
+      expect_devices(path, models, now_ms)
+      expect_audience(path, models)
+      expect_stalls(path, viewers, now_ms, device: none)
+      expect_stalls(path, viewers, now_ms, device: viewers[0].model.device)
+    }
+  })
+}
+
+fn expect_devices(path: Str, models: [ModelPlayer], now_ms: Int) {
+  expected = models
+    .group_by(each => copy each.device)
+    .map((device, group) => (copy device, model_totals(group, now_ms)))
+    .sorted_by(each => (-each.1.times.stalled_ms, each.0[..]))
+
+  reply = editor().get("{path}/devices")
+  expect reply.int_at("devices.size") == expected.size
+    and reply.int_at("device_count") == expected.size
+  for index, (device, totals) in expected {
+    expect reply.text_at("devices.{index}.device") == device
+    expect reply.json_at("devices.{index}.totals") == json.encode(totals)
+  }
+}
+
+// This counts players and not sessions, so it would notice one that the server counted twice.
+fn expect_audience(path: Str, models: [ModelPlayer]) {
+  reply = editor().get("{path}/audience?step_seconds=30")
+  for point in 0..10 {
+    at_ms = nine_oclock + point * 30_000
+    present =
+      models.count(player => player.sessions.any(each => each.first_ms <= at_ms < each.last_ms))
+    expect reply.int_at("points.{point}.viewers") == present
+  }
+}
+
+fn expect_stalls(path: Str, viewers: [Viewer], now_ms: Int, device: Text?) {
+  for outcome in Outcome.all {
+    reply = engineer().get("{path}/stalls?outcome={outcome.name}&device={device else ""}")
+    var listed = 0
+    for viewer in viewers {
+      expected = viewer.model.stalls(now_ms).filter(stall => stall.outcome == outcome)
+      if expected.is_empty() or (device is some(name) and name != viewer.model.device) { continue }
+      expect reply.text_at("players.{listed}.id") == "{player_id(viewer.number)}"
+      expect reply.json_at("players.{listed}.stalls") == json.encode(expected)
+      listed += 1
+    }
+
+    expect reply.int_at("players.size") == listed
+  }
 }
