@@ -1,9 +1,41 @@
 // Counts simultaneous viewers.
 import json { Json }
+import ./history { History }
+import ./session { Session }
 
 // A viewer is there from the first moment of their session, and gone at its last. So one who ends a
 // session and begins another in the same millisecond counts once.
 pub data Stay { from_ms: Int, to_ms: Int } where from_ms <= to_ms
+
+pub fn add_stays(edit stays: List<Stay>, history: History) {
+  // A player adds one viewer while it's in a session, and never two.
+  claim every at_ms: Int {
+    present(stays, at_ms)
+      == present(old stays, at_ms) + if is_watching(history.sessions, at_ms) { 1 } else { 0 }
+  }
+
+  for done, session in history.sessions {
+    invariant every i in 0..done {
+      history.sessions[i].last_ms <= history.sessions[done - 1].last_ms
+    }
+
+    invariant every at_ms: Int {
+      present(stays, at_ms)
+        == present(old stays, at_ms)
+          + if is_watching(history.sessions[..done], at_ms) { 1 } else { 0 }
+    }
+
+    stays.push(Stay { from_ms: session.first_ms, to_ms: session.last_ms })
+  }
+}
+
+spec fn present(stays: [Stay], at_ms: Int) -> Int {
+  stays.count(stay => stay.from_ms <= at_ms < stay.to_ms)
+}
+
+spec fn is_watching(sessions: [Session], at_ms: Int) -> Bool {
+  any session in sessions { session.first_ms <= at_ms < session.last_ms }
+}
 
 pub type Audience { arrivals: List<Int>, departures: List<Int> }
   claim @arrivals.is_sorted() and @departures.is_sorted()

@@ -27,6 +27,11 @@ pub fn History.add(edit self, event: Event) {
     watched_ms(@sessions) == watched_ms(old @sessions)
   }
 
+  // The session that fell silent stays as it was, and so do those before it.
+  claim if (old @sessions).last() is some(latest) and event.at_ms - latest.last_ms > 90_000 {
+    (old @sessions).is_prefix_of(@sessions)
+  }
+
   // Any shorter gap is counted in full.
   claim if (old @sessions).last() is some(latest)
       and not (old @is_stopped)
@@ -74,6 +79,11 @@ pub type Status = open | ended | fell_silent
 // No job closes a session. That follows from the events and the time, so a late event can undo it.
 pub fn History.status(self, index: Size, now: Moment) -> Status {
   require index < @sessions.size
+
+  // Only the latest session can be open, and only for 90 seconds after its last event.
+  claim if result is :open {
+    index == @sessions.size - 1 and now.ms() <= @sessions[index].last_ms + 90_000
+  }
 
   session = @sessions[index]
   if session.has_ended { return :ended }

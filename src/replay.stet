@@ -24,6 +24,18 @@ pub proof fn new_state_is_up_to_date(broadcast: Str, id: Uuid) {
   claim is_up_to_date(State {}, broadcast, id)
 }
 
+// A receipt names the lowest number that isn't stored.
+pub proof fn next_seq_is_first_missing(state: State, broadcast: Str, id: Uuid, seq: Int) {
+  require is_up_to_date(state, broadcast, id)
+  claim if state.players.row((broadcast, id)) is some(player) and 1 <= seq <= player.next_seq {
+    (state.events.row((broadcast, id, seq)) is none) == (seq == player.next_seq)
+  }
+
+  events = events_of(state.events, broadcast, id)
+  prove if state.events.row((broadcast, id, seq)) is some(event) { events.has(event) }
+  prove has_number(events, seq) == (state.events.row((broadcast, id, seq)) is not none)
+}
+
 // This fixes every field but the device, which no event holds.
 pub spec fn describes(player: Player, events: [Event]) -> Bool {
   opaque
@@ -36,11 +48,11 @@ pub spec fn describes(player: Player, events: [Event]) -> Bool {
     and is_first_missing(next_seq, events)
 }
 
-pub spec fn is_first_missing(seq: Int, events: [Event]) -> Bool {
+spec fn is_first_missing(seq: Int, events: [Event]) -> Bool {
   seq >= 1 and not has_number(events, seq) and every lower in 1..seq { has_number(events, lower) }
 }
 
-pub spec fn has_number(events: [Event], seq: Int) -> Bool {
+spec fn has_number(events: [Event], seq: Int) -> Bool {
   any event in events { event.seq == seq }
 }
 

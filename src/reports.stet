@@ -3,7 +3,7 @@ import error
 import json { Json }
 import server/http { Request }
 import server/verbs { Verbs }
-import ./audience { Audience, Peak, Point, Stay }
+import ./audience { Audience, Peak, Point, Stay, add_stays }
 import ./staff { Staff }
 import ./state { database, BroadcastId }
 import ./totals { Totals }
@@ -73,11 +73,7 @@ fn show_audience(_: Staff, request: Request, broadcast: BroadcastId, wanted: Cur
     }
 
     var stays = List<Stay>()
-    for row in state.players.all().under(broadcast) {
-      for session in row.value().history.sessions {
-        stays.push(Stay { from_ms: session.first_ms, to_ms: session.last_ms })
-      }
-    }
+    for row in state.players.all().under(broadcast) { add_stays(edit stays, row.value().history) }
 
     viewers = Audience.of(stays)
     Curve { peak: viewers.peak(from_ms, to_ms), points: viewers.curve(from_ms, to_ms, step_ms) }
