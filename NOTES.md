@@ -13,6 +13,9 @@
 - **Is a paused viewer part of the audience?** Here they are, while their player sends heartbeats.
 - **How long should events be kept?** Nothing is removed.
 - **Should players have to prove who they are?** They don't, so anyone can post made-up sessions.
+  A player's random id is all that protects it, and only engineers are shown those. Whoever learns
+  one can post as that player, and so alter its sessions and see how many events it has sent. An
+  editor who had one could also give it a device name of its own, and read that device's totals.
 
 ## Rules that must always hold
 1. A session's starting, playing, paused, seeking and stalled milliseconds add up exactly to its

@@ -17,6 +17,13 @@ import ./staff
 import ./state { database }
 
 fn add_routes(edit router: http.Router<Text>) {
+  // Every other route needs a token, and only staff have those.
+  claim before http.Router.adds(_, route, _) {
+    route.entry is :staff | :credential
+      or route.text == "POST /broadcasts/:broadcast/players/:id/events"
+      or route.text == "GET /healthz"
+  }
+
   broadcasts.add_routes(edit router)
   players.add_routes(edit router)
   reports.add_routes(edit router)

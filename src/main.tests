@@ -6,6 +6,7 @@ import server/rules
 import server/scenarios {
   Reply, TestClient, anonymous, as_user, becomes_true, kill, move_clock, power_loss, start,
 }
+import server/two_worlds
 import ./event { Event }
 import ./examples { add_outdated_player, player_id, random_events }
 import ./model { ModelPlayer, model_player, model_totals }
@@ -201,6 +202,38 @@ test "only engineers can see single viewers" {
       expect anonymous().get(path).status() == 401 and editor().get(path).status() == 403
     }
   })
+}
+
+fn post_a_stall(player: Int) -> Reply {
+  post(player, "tv", [(1, 0, "buffer_ready"), (2, 900, "buffer_empty"), (3, 4000, "end")])
+}
+
+test "a stranger can't tell that someone has watched, even from their own receipt" {
+  two_worlds.run(with_server, worlds => {
+    _ = add_gala()
+    _ = worlds.secretly(owner: engineer(), outsiders: [anonymous()], () => post_a_stall(1))
+    _ = post(2, "tv", [(1, 0, "play")])
+    worlds.also_get([player_path(1)])
+  })
+}
+
+// A player's id is its only credential, so a post does tell whoever has that (see NOTES.md).
+test "an editor can't tell from the reports which player a session was on" {
+  two_worlds.run(
+    with_server,
+    worlds => {
+      _ = add_gala()
+      _ = worlds.secretly_either(
+        owner: engineer(),
+        outsiders: [editor()],
+        () => post_a_stall(1),
+        () => post_a_stall(2),
+      )
+
+      worlds.also_get([player_path(1), player_path(2)])
+    },
+    except: ["POST /broadcasts/:broadcast/players/:id/events"],
+  )
 }
 
 test "a broadcast's totals count a silent viewer as gone only once their session has closed" {
