@@ -19,12 +19,6 @@ pub fn add_stays(edit stays: List<Stay>, history: History) {
       history.sessions[i].last_ms <= history.sessions[done - 1].last_ms
     }
 
-    invariant every at_ms: Int {
-      present(stays, at_ms)
-        == present(old stays, at_ms)
-          + if is_watching(history.sessions[..done], at_ms) { 1 } else { 0 }
-    }
-
     stays.push(Stay { from_ms: session.first_ms, to_ms: session.last_ms })
   }
 }

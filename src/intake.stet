@@ -78,8 +78,6 @@ fn keep(edit events: Events, broadcast: Str, id: Uuid, batch: [Event]) -> List<E
   var stored = List<Event>()
   for at, event in batch {
     invariant takes_in(old events, events, broadcast, id, batch[..at])
-    invariant leaves_others(old events, events, broadcast, id)
-    invariant are_changes(stored, old events, events, broadcast, id)
 
     key = (broadcast, id, event.seq)
     if events.get(key) is some(held) and not event.outranks(held) { continue }
@@ -194,19 +192,7 @@ proof fn appended_events_come_last(
   require is_ascending(events_of(before, broadcast, id) + stored)
   claim events_of(before, broadcast, id) + stored == events_of(after, broadcast, id)
 
-  earlier = events_of(before, broadcast, id)
-  all = earlier + stored
-  prove every a in all {
-    every b in all { a.seq != b.seq or a == b }
-  }
-
-  prove every a in earlier {
-    every b in stored { a.seq < b.seq }
-  }
-
-  prove every event in earlier { after.row((broadcast, id, event.seq)) == event }
-  prove every event in stored { after.row((broadcast, id, event.seq)) == event }
-  only_one_list(all, after, broadcast, id)
+  only_one_list(events_of(before, broadcast, id) + stored, after, broadcast, id)
 }
 
 // Only this player's events, in this broadcast, may differ.

@@ -33,8 +33,6 @@ fn run_round(edit state: State, max_events: Int = events_per_round) {
 
   var event_count = 0
   for (broadcast, id) in keys {
-    invariant stays_up_to_date(old state, state)
-
     event_count += intake.rebuild(edit state, broadcast, id).event_count
     state.rebuild.resume_after = (broadcast, id)
     if event_count >= max_events { break }

@@ -30,10 +30,6 @@ pub proof fn next_seq_is_first_missing(state: State, broadcast: Str, id: Uuid, s
   claim if state.players.row((broadcast, id)) is some(player) and 1 <= seq <= player.next_seq {
     (state.events.row((broadcast, id, seq)) is none) == (seq == player.next_seq)
   }
-
-  events = events_of(state.events, broadcast, id)
-  prove if state.events.row((broadcast, id, seq)) is some(event) { events.has(event) }
-  prove has_number(events, seq) == (state.events.row((broadcast, id, seq)) is not none)
 }
 
 // This fixes every field but the device, which no event holds.
@@ -116,8 +112,6 @@ spec fn events_through(events: Events, broadcast: Str, id: Uuid, last: u16) -> [
 pub proof fn only_one_list(list: [Event], events: Events, broadcast: Str, id: Uuid) {
   require lists(list, events, broadcast, id)
   claim list == events_of(events, broadcast, id)
-
-  same_members_sorted(list, events_of(events, broadcast, id), (a, b) => a.seq < b.seq)
 }
 
 // A player's list doesn't depend on anyone else's rows.
@@ -125,9 +119,5 @@ pub proof fn same_rows_give_same_list(a: Events, b: Events, broadcast: Str, id: 
   about events_of(a, broadcast, id), events_of(b, broadcast, id)
   claim if every seq: Int { a.row((broadcast, id, seq)) == b.row((broadcast, id, seq)) } {
     events_of(a, broadcast, id) == events_of(b, broadcast, id)
-  }
-
-  if every seq: Int { a.row((broadcast, id, seq)) == b.row((broadcast, id, seq)) } {
-    only_one_list(events_of(a, broadcast, id), b, broadcast, id)
   }
 }

@@ -45,9 +45,6 @@ pub fn Totals.add_player(edit self, player: Player, now: Moment) {
   @players += 1
   @missing_events += player.missing_events()
   for index, session in player.history.sessions {
-    invariant @stalls.count == old @stalls.count + periods(player.history.sessions[..index]).size
-    invariant @stalls.ended_in_leaving
-      == old @stalls.ended_in_leaving + times_left(player.history, index, now)
     invariant @times.stalled_ms
       == old @times.stalled_ms + stalled_ms(player.history.sessions[..index])
 

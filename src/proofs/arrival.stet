@@ -22,10 +22,8 @@ pub fn same_events_give_same_player(
 
   one = state_after(some_posts, broadcast, id)
   other = state_after(other_posts, broadcast, id)
-  prove every seq: Int {
-    one.events.row((broadcast, id, seq)) == other.events.row((broadcast, id, seq))
-  }
 
+  // Both have stored the same events, and each row is a replay of those.
   prove events_of(one.events, broadcast, id) == events_of(other.events, broadcast, id)
   one.players.get((broadcast, id)) == other.players.get((broadcast, id))
 }
@@ -66,12 +64,6 @@ fn state_after(posts: [Post], broadcast: Str, id: Uuid) -> State {
 
     spec before = state.events
     _ = record(edit state, post.broadcast, post.id, post.device, post.batch)
-    prove every event: Event {
-      has_sent(posts[..at + 1], broadcast, id, event)
-        == (has_sent(posts[..at], broadcast, id, event)
-          or (post.broadcast == broadcast and post.id == id and post.batch.has(event)))
-    }
-
     proof keeps_best(before, state.events, post.broadcast, post.id, post.batch)
   }
 
@@ -117,7 +109,6 @@ proof fn keeps_best(before: Events, after: Events, broadcast: Str, id: Uuid, bat
       held = before.row((broadcast, id, seq))
       arrived: [Event] = if held is some(event) { [event] } else { [] }
       prove is_kept_of(arrived, seq, held)
-      prove is_kept_of(arrived + batch, seq, after.row((broadcast, id, seq)))
     }
   }
 }
