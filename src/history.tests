@@ -84,3 +84,18 @@ test "a seek that an end cuts short excuses only the next 2 seconds" {
 test "after an end, only the viewer's own seek excuses buffering" {
   expect stalls_on_replay([(10_000, :end), (10_500, each(Kind.player_seek, Kind.buffer_ready))])
 }
+
+test "buffering just after a seek isn't a stall, even if the events between are dated too early" {
+  history = history_of([
+    (0, :buffer_ready),
+    (9000, each(Kind.heartbeat, Kind.end)),
+    (20_000, :seek),
+    (17_000, :play),
+    (17_500, :buffer_ready),
+    (20_500, :buffer_empty),
+    (25_000, :end),
+  ])
+
+  expect history.sessions.sum(session => session.times().stalled_ms) == 0
+  expect history.sessions.sum(session => session.times().seeking_ms) == 4500
+}
