@@ -25,7 +25,7 @@ pub fn model_sessions(posted: [Event]) -> List<ModelSession> {
   var sessions = List<ModelSession>(), heard = List<Heard>(), began = 0, is_stopped = false
   for event in one_for_each_number(posted) {
     before_ms = sessions.last()?.last_ms
-    at_ms = max(event.at_ms, before_ms else 0)
+    at_ms = max(event.at_ms, heard.last()?.at_ms else 0)
     index = heard.size
     heard.push(Heard { at_ms, kind: event.kind })
     if is_stopped and event.kind != :play { continue }

@@ -15,13 +15,13 @@ pub fn seek_causes_no_stall(
   outcome: Outcome?,
   now: Moment,
 ) -> ProofOnly<Bool> {
-  proved require seek.kind is :seek and buffers_only_right_away(later)
+  proved require seek.kind is :seek and buffers_only_right_away(seek.at_ms, later)
   claim result
 
   var at_seek = copy before
   add(edit at_seek.history, seek)
   var after = copy at_seek
-  add_all(edit after.history, later)
+  add_all(edit after.history, seek.at_ms, later)
 
   adds_no_time = totals_of(after, now).times.stalled_ms == totals_of(at_seek, now).times.stalled_ms
   adds_no_count = totals_of(after, now).stalls.count <= totals_of(before, now).stalls.count
@@ -36,12 +36,14 @@ pub fn seek_causes_no_stall(
 }
 
 // Each time that the buffer empties, either the seek hasn't landed yet, or the player's clock
-// hasn't gone more than 2 seconds past the time that it did.
-spec fn buffers_only_right_away(events: [Event]) -> Bool {
+// hasn't gone more than 2 seconds past the time that it did. That's never before the seek was made.
+spec fn buffers_only_right_away(seek_ms: Int, events: [Event]) -> Bool {
   every landing in 0..events.size {
     every empty in landing..events.size {
       if events[landing].kind is :buffer_ready | :end and events[empty].kind is :buffer_empty {
-        every i in landing..=empty { events[i].at_ms <= events[landing].at_ms + 2000 }
+        every i in landing..=empty {
+          events[i].at_ms <= max(seek_ms, events[landing].at_ms) + 2000
+        }
       }
     }
   }
@@ -53,9 +55,11 @@ fn totals_of(player: Player, now: Moment) -> Totals {
   totals
 }
 
-fn add_all(edit history: History, later: [Event]) {
-  proved require history.seek is :under_way and follows_seek(history)
-  proved require buffers_only_right_away(later)
+fn add_all(edit history: History, seek_ms: Int, later: [Event]) {
+  proved require history.seek is :under_way
+    and follows_seek(history)
+    and seek_ms <= last_ms(history)
+  proved require buffers_only_right_away(seek_ms, later)
   claim follows_seek(history) and has_same_stalls(history, old history)
 
   spec var landing = 0  // the event at which the latest seek landed
@@ -64,7 +68,7 @@ fn add_all(edit history: History, later: [Event]) {
     invariant if history.seek is :landed(ms) {
       0 <= landing < at
         and later[landing].kind is :buffer_ready | :end
-        and later[landing].at_ms <= ms
+        and max(seek_ms, later[landing].at_ms) <= ms
         and (last_ms(history) <= ms or any i in landing..at { last_ms(history) == later[i].at_ms })
     }
 
