@@ -1,6 +1,6 @@
 // Rebuilds one player's sessions from its events.
 import server/store
-import ./event { Event }
+import ./event { Event, UnixMs }
 import ./playback { Playback, Seek }
 import ./session { Session }
 
@@ -12,13 +12,19 @@ pub type History {
   pub readonly is_stopped: Bool = false,  // The player has sent `end`, and no `play` since.
   // A viewer can seek while the player is stopped, when there's no session to remember it.
   pub readonly seek: Seek = :not_made,
+  pub readonly stopped_ms: UnixMs = 0,  // the time of the latest event that's in no session
 }
+  claim @is_stopped or @stopped_ms <= (@sessions.last()?.last_ms else 0)
+
   // A player is never in two sessions at once.
   claim every i in 1..@sessions.size { @sessions[i - 1].last_ms <= @sessions[i].first_ms }
 
 pub History is store.Row
 
 pub fn History.new() -> History { History {} }
+
+// When the latest event is taken to have happened.
+pub fn History.latest_ms(self) -> UnixMs { max(@stopped_ms, @sessions.last()?.last_ms else 0) }
 
 // Adds an event whose number is above all those that were added before it.
 pub fn History.add(edit self, event: Event) {
@@ -39,19 +45,19 @@ pub fn History.add(edit self, event: Event) {
     watched_ms(@sessions) == watched_ms(old @sessions) + event.at_ms - latest.last_ms
   }
 
-  @seek = @seek.after(event.kind, max(event.at_ms, @sessions.last()?.last_ms else 0))
-  if @is_stopped and event.kind is not :play { return }
+  at_ms = max(event.at_ms, @latest_ms())
+  @seek = @seek.after(event.kind, at_ms)
+  next = @session_begun_at(at_ms)
 
-  if @session_begun_by(event) is some(next) {
-    // Closing a player that has long been silent isn't another session.
-    if event.kind is :end and not @sessions.is_empty() {
-      @is_stopped = true
-      return
-    }
-
-    @sessions.push(next)
+  // Closing a player that has long been silent isn't another session.
+  is_closed_late = event.kind is :end and next is not none and not @sessions.is_empty()
+  if is_closed_late or (@is_stopped and event.kind is not :play) {
+    @is_stopped = true
+    @stopped_ms = at_ms
+    return
   }
 
+  if next is some(session) { @sessions.push(session) }
   @sessions[@sessions.size - 1].add(event)
   @is_stopped = event.kind is :end
 }
@@ -60,15 +66,12 @@ spec fn watched_ms(sessions: [Session]) -> Int {
   sessions.sum(each => each.last_ms - each.first_ms)
 }
 
-// Returns none if the event belongs to the latest session.
-fn History.session_begun_by(self, event: Event) -> Session? {
+// Returns none if an event at this time belongs to the latest session.
+fn History.session_begun_at(self, at_ms: UnixMs) -> Session? {
   // Whatever comes first begins a session, since the `play` before it may be on its way.
-  latest = @sessions.last() else return Session.new(event.at_ms, Playback(@seek))
-  if @is_stopped {
-    return Session.new(max(event.at_ms, latest.last_ms), Playback(@seek))
-  }
-
-  if is_silence(event.at_ms - latest.last_ms) { return Session.new(event.at_ms, latest.playback) }
+  latest = @sessions.last() else return Session.new(at_ms, Playback(@seek))
+  if @is_stopped { return Session.new(at_ms, Playback(@seek)) }
+  if is_silence(at_ms - latest.last_ms) { return Session.new(at_ms, latest.playback) }
   none
 }
 

@@ -6,8 +6,7 @@ import ./replay { stays_up_to_date }
 import ./state { database, Rebuild, State }
 
 // Raise this whenever the same events would give a player a different row.
-// In version 2, a seek is remembered across an `end`.
-const rules_version = 2
+const rules_version = 3
 
 // Posts wait for a round, so it ends at whichever of these it reaches first.
 const players_per_round = 100

@@ -58,18 +58,20 @@ fn totals_of(player: Player, now: Moment) -> Totals {
 fn add_all(edit history: History, seek_ms: Int, later: [Event]) {
   proved require history.seek is :under_way
     and follows_seek(history)
-    and seek_ms <= last_ms(history)
+    and seek_ms <= history.latest_ms()
   proved require buffers_only_right_away(seek_ms, later)
   claim follows_seek(history) and has_same_stalls(history, old history)
 
   spec var landing = 0  // the event at which the latest seek landed
   for at, event in later {
     invariant follows_seek(history) and has_same_stalls(history, old history)
+    invariant seek_ms <= history.latest_ms()
     invariant if history.seek is :landed(ms) {
       0 <= landing < at
         and later[landing].kind is :buffer_ready | :end
         and max(seek_ms, later[landing].at_ms) <= ms
-        and (last_ms(history) <= ms or any i in landing..at { last_ms(history) == later[i].at_ms })
+        and (history.latest_ms() <= ms
+          or any i in landing..at { history.latest_ms() == later[i].at_ms })
     }
 
     spec landing = if history.seek is :under_way { at } else { landing }
@@ -107,5 +109,3 @@ spec fn is_stalled(history: History) -> Bool {
 spec fn has_same_stalls(a: History, b: History) -> Bool {
   periods(a.sessions) == periods(b.sessions) and stalled_ms(a.sessions) == stalled_ms(b.sessions)
 }
-
-spec fn last_ms(history: History) -> Int { history.sessions.last()?.last_ms else 0 }
