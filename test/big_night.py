@@ -1,5 +1,5 @@
 #!/usr/bin/env python3
-"""Runs the built server through a shuffled night, a kill, and the largest inputs that it allows."""
+"""Runs the built server through a shuffled night, a kill, its largest inputs and a flood."""
 import http.client
 import json
 import os
@@ -15,7 +15,7 @@ START_MS = 1_733_508_000_000  # 2024-12-06T18:00:00Z
 MAX_SEQ, MAX_BATCH = 25_000, 1000
 
 
-def call(method, path, body=None, status=200):
+def send(method, path, body):
     connection = http.client.HTTPConnection("127.0.0.1", PORT, timeout=60)
     headers = {"content-type": "application/json"}
     if method != "POST":
@@ -24,7 +24,12 @@ def call(method, path, body=None, status=200):
     reply = connection.getresponse()
     text = reply.read()
     connection.close()
-    assert reply.status == status, (method, path, reply.status, text[:300])
+    return reply.status, text
+
+
+def call(method, path, body=None, status=200):
+    got, text = send(method, path, body)
+    assert got == status, (method, path, got, text[:300])
     return json.loads(text)
 
 
@@ -114,6 +119,20 @@ def check_the_limits():
     assert len(curve["points"]) == 100_000
 
 
+def check_a_flood():
+    """Keeps dating the first event of the player with the most sessions earlier, in tiny posts."""
+    path = f"/broadcasts/limits/players/{uuid.UUID(int=1)}/events"
+    began, statuses = time.monotonic(), []
+    while len(statuses) < 100:
+        events = numbered([(-1 - len(statuses), "heartbeat")])
+        statuses.append(send("POST", path, {"device": "tv", "events": events})[0])
+
+    # Each that's accepted replays 25,000 events and writes most of a megabyte, while others wait.
+    seconds = time.monotonic() - began
+    assert statuses.count(200) <= 10 * (seconds + 0.5), (statuses.count(200), seconds)
+    assert set(statuses) <= {200, 429}, statuses
+
+
 server = start()
 try:
     register("ordered")
@@ -124,6 +143,7 @@ try:
     server = start()
     check_the_night(400)
     check_the_limits()
+    check_a_flood()
 finally:
     server.kill()
     server.wait()
