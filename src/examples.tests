@@ -32,7 +32,7 @@ pub fn add_outdated_player(edit state: State, broadcast: Str, number: Int) {
 
   events =
     List.filled_by(timed.size, i => Event { seq: i + 1, at_ms: timed[i].0, kind: timed[i].1 })
-  var player = intake.record(edit state, broadcast, player_id(number), "tv", events)
+  var player = intake.record(edit state, broadcast, player_id(number), "tv", events).player
   player.history = history_of(timed.filter(((_, kind)) => kind != :seek))
   state.players.put((broadcast, player_id(number)), player)
 }

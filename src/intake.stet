@@ -8,19 +8,21 @@ import ./replay {
 }
 import ./state { Device, Events, Player, State }
 
+pub data Recorded { player: Player, replayed_events: Int }
+
 pub fn record(
   edit state: State,
   broadcast: Str,
   id: Uuid,
   device: Device,
   batch: [Event],
-) -> Player {
+) -> Recorded {
   claim takes_in((old state).events, state.events, broadcast, id, batch)
 
   // The player's row follows from its events, whether they were appended or it was rebuilt.
   claim stays_up_to_date(old state, state)
-  claim state.players.row((broadcast, id)) == result
-  claim result.device
+  claim state.players.row((broadcast, id)) == result.player
+  claim result.player.device
     == if (old state).players.row((broadcast, id)) is some(was) and was.device <= device {
       was.device
     } else {
@@ -42,6 +44,7 @@ pub fn record(
   spec was_up_to_date = is_up_to_date(state, broadcast, id)
   spec earlier = events_of(state.events, broadcast, id)
   stored = keep(edit state.events, broadcast, id, batch).sorted_by(each => each.seq)
+  var replayed_events = 0
   if append(edit player, stored) {
     prove if was_up_to_date { describes(player, earlier + stored) }
     prove if was_up_to_date { earlier + stored == events_of(state.events, broadcast, id) } by {
@@ -49,10 +52,11 @@ pub fn record(
     }
   } else {
     player = rebuilt(state.events, broadcast, id, player.device)
+    replayed_events = player.event_count
   }
 
   state.players.put((broadcast, id), player)
-  player
+  Recorded { player, replayed_events }
 }
 
 // Works a player's row out again from its events, whatever it held.

@@ -505,6 +505,15 @@ fn Flood.post(self, shape: Shape, index: Int) -> Reply {
   }
 }
 
+// The posts are sent at once, unless overtaking would make the next events late ones.
+fn Flood.statuses(self, shape: Shape) -> List<Int> {
+  if self is :next_events {
+    return List.filled_by(50, i => Int(@post(shape, i).status()))
+  }
+
+  tasks.map_index(50, i => Int(@post(shape, i).status()))
+}
+
 // The least that one post costs, in the units of NOTES.md.
 fn Flood.least_work(self, shape: Shape) -> Int {
   if self is :new_players { return 10 * 1000 }
@@ -522,7 +531,7 @@ test "no address gets more than its share of the store, whatever it has stored a
     }
 
     began = Clock.now()
-    statuses = tasks.map_index(50, i => flood.post(shape, i).status())
+    statuses = flood.statuses(shape)
     expect post_from("198.51.100.9", 1, [event_at(1, 0, :play)]).status() == 200
 
     // That's 500,000 units a second, with room for a burst.

@@ -7,7 +7,8 @@ import server/rate
 import server/rules
 import server/verbs { Verbs }
 import ./event { Event }
-import ./intake
+import ./intake { Recorded }
+import ./quota
 import ./state { database, BroadcastId, Device }
 
 pub fn add_routes(edit router: http.Router<Text>) {
@@ -39,6 +40,8 @@ fn receive(
   id: Uuid,
   batch: Batch,
 ) -> Response {
+  address = request.source()
+
   // The events' numbers already make a repeat harmless.
   database.write(request, rules.no_caller().ignore_idempotency_key(), (state, tx) => {
     if not state.broadcasts.has(broadcast) { fail error.not_found() }
@@ -46,7 +49,14 @@ fn receive(
       fail error.bad_request("An event is dated more than a day ahead.", code: "future_event")
     }
 
-    player = intake.record(edit state, broadcast, id, batch.device, batch.events)
+    if not quota.has_room(state.spending, address, tx.now) {
+      fail error.with_retry_after(error.new(429, "too_many"), 1s)
+    }
+
+    Recorded { player, replayed_events } =
+      intake.record(edit state, broadcast, id, batch.device, batch.events)
+    work = quota.work_of(batch.events.size, replayed_events, player.history)
+    quota.charge(edit state.spending, address, tx.now, work)
     http.json_of(200, Receipt { next_seq: player.next_seq })
   })
 }

@@ -4,6 +4,7 @@ import server/saved_state
 import server/store
 import ./event { Event }
 import ./history { History }
+import ./quota { Spending }
 import ./replay { stays_up_to_date }
 
 const id_characters = ascii_set("abcdefghijklmnopqrstuvwxyz0123456789-")
@@ -37,6 +38,7 @@ pub type State {
   pub players: store.Table<(Text, Uuid), Player, store.OnDisk> = store.Table(),  // by broadcast
   pub events: Events = store.Table(),
   pub rebuild: Rebuild = Rebuild {},
+  pub spending: Spending = store.Table(),
 }
 
 pub State is store.Tables
@@ -47,7 +49,7 @@ pub State is saved_state.Stored {
   // This runs after every change, whichever route made it. If a rule is broken, nothing is saved.
   fn rules(before: State, after: State, edit tx: saved_state.Tx) {
     // A new table won't compile until it's listed here. Give it a rule, or write `name: _`.
-    State { broadcasts, players: _, events, rebuild: _ } = after
+    State { broadcasts, players: _, events, rebuild: _, spending: _ } = after
 
     by_staff = broadcasts.all_changes(before.broadcasts, (_, _, _) => tx.user_id != "")
     tx.guard_rule("only staff can change a broadcast", by_staff)

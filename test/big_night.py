@@ -106,6 +106,7 @@ def check_the_limits():
         # Last first, so that every post rebuilds the player's sessions.
         for first in reversed(range(0, MAX_SEQ, MAX_BATCH)):
             receipt = post("limits", player, "ä" * 64, events[first:first + MAX_BATCH])
+            time.sleep(0.25)  # Posts this costly use up an address's share of a period.
         assert receipt == {"next_seq": MAX_SEQ + 1}
         post("limits", player, "tv", events[:MAX_BATCH + 1], 400)
 
