@@ -7,15 +7,33 @@
 - **How soon is "right after" a seek?** Here it's until the player has buffered the new position, and
   for 2 seconds after that, even if the stream has ended and been started again meanwhile. If `end`
   comes before the position is buffered, the 2 seconds run from then, so that a seek which was given
-  up can't excuse a stall in a much later session.
-- **Can players' clocks be trusted?** Here they are. One that's hours off still gives the right
-  durations, but puts its viewer at the wrong place on the audience curve.
+  up can't excuse a stall in a much later session. They also run during a pause, so a viewer who
+  seeks while paused, plays 7 seconds later and buffers at once has a stall. They could count only
+  playing time instead.
+- **Can players' clocks be trusted?** Here they are. Correcting them by when posts arrive would make
+  the totals depend on arrival, so the alternative is for players to date events by a steady timer
+  that they set from a server.
+  - A clock that's steadily off gives the right durations, at the wrong place on the audience curve.
+  - If it's over 90 seconds behind, a viewer who's watching shows as gone, and their stall as left.
+    If it's ahead, a silent session stays open for that much longer, up to a day.
+  - If it's set back an hour, the next hour of viewing takes no time, and its stalls are lost.
+- **Does a player count before its viewer presses play?** Here its first event begins a session,
+  whatever that is. So one that preloads counts as a viewer who's playing, and one that's never played
+  as an abandoned startup. If event 1 isn't `play`, it could wait for one, as it does after `end`.
+- **Should one bad event refuse its batch?** Here it does, even if it only has a type that this
+  service doesn't know. A player that keeps resending that batch is never heard from again. The
+  server could keep the other events, and treat an unknown type as a heartbeat.
+- **May editors read the totals by device?** Here they may, though the spec gives those to engineers.
+  A device name that only one viewer uses then shows an editor that viewer's totals, without an id.
 - **Is a paused viewer part of the audience?** Here they are, while their player sends heartbeats.
 - **How long should events be kept?** Nothing is removed.
 - **Should players have to prove who they are?** They don't, so anyone can post made-up sessions.
   A player's random id is all that protects it, and only engineers are shown those. Whoever learns
-  one can post as that player, and so alter its sessions and see how many events it has sent. An
-  editor who had one could also give it a device name of its own, and read that device's totals.
+  one can post as that player, and so alter or erase its sessions and see how many events it has
+  sent. An editor who had one could also give it a device name of its own, and read that device's
+  totals. Made-up sessions can't be removed, and every report reads them: after 20,000 full batches,
+  a report took 16 seconds, and one is cut off at 30. The limits on posts are for each address, so a
+  few addresses together can still keep the server busy.
 
 ## Rules that must always hold
 1. A session's starting, playing, paused, seeking and stalled milliseconds add up exactly to its
@@ -26,10 +44,11 @@
 5. No player is counted as two viewers at the same moment.
 6. An event that was acknowledged isn't lost.
 7. Only staff can read the figures, and only engineers can read one viewer's sessions.
+8. The work that one address's posts can cause is limited, whatever is in them.
 
 ## Other rules
 - Events count in the order of their numbers. One that's dated before the event ahead of it is taken
-  to have happened at that event's time.
+  to have happened at that event's time, even after `end`.
 - Figures cover the events that have arrived, so a late one can change them: a late seek takes back
   a stall, and a late heartbeat joins two sessions. `missing_events` counts the gaps in the numbers.
 - After a release that changes how events are read, stored sessions are rebuilt in the background.
@@ -40,8 +59,8 @@
   `open_sessions` in the totals is the number who are watching now.
 - A player that's heard again after a silence begins a new session, in the state that it was in, and
   with no new startup if it had shown a frame.
-- After `end`, no time is counted until `play`, which starts afresh. Only the viewer's latest seek is
-  remembered, including one that's made in between.
+- After `end`, no time is counted until `play`, which starts afresh and needs a `buffer_ready` of its
+  own. Only the viewer's latest seek is remembered, including one that's made in between.
 - A seek before the first frame is part of starting. A pause isn't part of any wait, so a stall with
   a pause in the middle is two stalls.
 - A stall ended in leaving if it was the session's last, and the session closed, by `end` or by
@@ -52,6 +71,10 @@
 - A viewer is counted from their session's first millisecond up to, but not at, its last.
 - A broadcast's times only set its curve's default range. Its totals cover all of its events.
 - A batch is refused whole if an event is malformed, is numbered over 25,000 or is dated more than a
-  day ahead. Unknown fields in it are ignored.
+  day ahead, or if it's over 256 KiB. Unknown fields in it are ignored.
 - Players don't sign in, and may post from any site's page, up to 5,000 times a second from one
   address. A device's name has up to 64 characters, and a curve up to 100,000 points.
+- An address gets 429 for the rest of a quarter of a second once it has caused 125,000 units of work
+  in it. A post costs 10 for each event in it, 2 for each of its player's sessions and 1 for each span
+  of their timelines. If it brings a late event, add 1 for each event that the player has. Posts that
+  cost under 100 aren't counted.
