@@ -204,6 +204,19 @@ test "only engineers can see single viewers" {
   })
 }
 
+test "the totals by device are for engineers, and editors keep the totals and the curve" {
+  with_server(() => {
+    post_a_night()
+    devices = "/broadcasts/gala/devices"
+    expect anonymous().get(devices).status() == 401
+    expect editor().get(devices).status() == 403
+    expect engineer().get(devices).status() == 200
+    for report in ["totals", "audience"] {
+      expect editor().get("/broadcasts/gala/{report}").status() == 200
+    }
+  })
+}
+
 fn post_a_stall(player: Int) -> Reply {
   post(player, "tv", [(1, 0, "buffer_ready"), (2, 900, "buffer_empty"), (3, 4000, "end")])
 }
