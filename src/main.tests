@@ -217,8 +217,8 @@ test "the totals by device are for engineers, and editors keep the totals and th
   })
 }
 
-fn post_a_stall(player: Int) -> Reply {
-  post(player, "tv", [(1, 0, "buffer_ready"), (2, 900, "buffer_empty"), (3, 4000, "end")])
+fn post_a_stall(player: Int, device: Str = "tv") -> Reply {
+  post(player, device, [(1, 0, "buffer_ready"), (2, 900, "buffer_empty"), (3, 4000, "end")])
 }
 
 test "a stranger can't tell that someone has watched, even from their own receipt" {
@@ -247,6 +247,21 @@ test "an editor can't tell from the reports which player a session was on" {
     },
     except: ["POST /broadcasts/:broadcast/players/:id/events"],
   )
+}
+
+// This tries every route, with the names of both devices in each input.
+test "only an engineer can tell which device a session was on" {
+  two_worlds.run(with_server, worlds => {
+    _ = add_gala()
+    _ = post(1, "tv", [(1, 0, "play"), (2, 300, "end")])
+    _ = post(2, "phone", [(1, 0, "play"), (2, 500, "end")])
+    _ = worlds.secretly_either(
+      owner: engineer(),
+      outsiders: [editor(), anonymous()],
+      () => post_a_stall(3, "tv"),
+      () => post_a_stall(3, "phone"),
+    )
+  })
 }
 
 test "a broadcast's totals count a silent viewer as gone only once their session has closed" {
