@@ -23,15 +23,12 @@
 - **Should one bad event refuse its batch?** Here it does, even if it only has a type that this
   service doesn't know. A player that keeps resending that batch is never heard from again. The
   server could keep the other events, and treat an unknown type as a heartbeat.
-- **May editors read the totals by device?** Here they may, though the spec gives those to engineers.
-  A device name that only one viewer uses then shows an editor that viewer's totals, without an id.
 - **Is a paused viewer part of the audience?** Here they are, while their player sends heartbeats.
 - **How long should events be kept?** Nothing is removed.
 - **Should players have to prove who they are?** They don't, so anyone can post made-up sessions.
   A player's random id is all that protects it, and only engineers are shown those. Whoever learns
   one can post as that player, and so alter or erase its sessions and see how many events it has
-  sent. An editor who had one could also give it a device name of its own, and read that device's
-  totals. Made-up sessions can't be removed, and every report reads them: after 20,000 full batches,
+  sent. Made-up sessions can't be removed, and every report reads them: after 20,000 full batches,
   a report took 16 seconds, and one is cut off at 30. The limits on posts are for each address, so a
   few addresses together can still keep the server busy.
 
@@ -43,7 +40,8 @@
 4. A session that falls silent is closed at its last event, and the silence counts as nothing.
 5. No player is counted as two viewers at the same moment.
 6. An event that was acknowledged isn't lost.
-7. Only staff can read the figures, and only engineers can read one viewer's sessions.
+7. Only staff can read the figures, and only engineers can read figures by device or one viewer's
+   sessions.
 8. The work that one address's posts can cause is limited, whatever is in them.
 
 ## Other rules

@@ -299,11 +299,13 @@ test "a report is for staff, and covers only its own broadcast" {
     post_a_night()
     _ = editor().put("/broadcasts/gal", gala)
     expect editor().get("/broadcasts/gal/totals").int_at("players") == 0
-    expect editor().get("/broadcasts/gal/devices").int_at("device_count") == 0
+    expect engineer().get("/broadcasts/gal/devices").int_at("device_count") == 0
     expect editor().get("/broadcasts/gal/audience").int_at("peak.viewers") == 0
     for report in ["totals", "devices", "audience"] {
       expect anonymous().get("/broadcasts/gala/{report}").status() == 401
-      expect editor().get("/broadcasts/news/{report}").status() == 404
+      expect engineer().get("/broadcasts/news/{report}").status() == 404
+      expect editor().get("/broadcasts/news/{report}").status()
+        == if report == "devices" { 403 } else { 404 }
     }
   })
 }
@@ -463,7 +465,7 @@ fn expect_devices(path: Str, models: [ModelPlayer], now_ms: Int) {
     .map((device, group) => (copy device, model_totals(group, now_ms)))
     .sorted_by(each => (-each.1.times.stalled_ms, each.0[..]))
 
-  reply = editor().get("{path}/devices")
+  reply = engineer().get("{path}/devices")
   expect reply.int_at("devices.size") == expected.size
     and reply.int_at("device_count") == expected.size
   for index, (device, totals) in expected {

@@ -4,7 +4,7 @@ import json { Json }
 import server/http { Request }
 import server/verbs { Verbs }
 import ./audience { Audience, Peak, Point, Stay, add_stays }
-import ./staff { Staff }
+import ./staff { Engineer, Staff }
 import ./state { database, BroadcastId }
 import ./totals { Totals }
 
@@ -34,7 +34,7 @@ data Devices is Json { device_count: Int, devices: List<DeviceTotals> }
 
 // The devices with the most stall time come first.
 fn list_devices(
-  _: Staff,
+  _: Engineer,
   request: Request,
   broadcast: BroadcastId,
   wanted: DevicesWanted,
