@@ -120,6 +120,55 @@ test "a batch with a bad event is refused whole" {
   })
 }
 
+test "an event of an unknown type keeps its session going, and is counted until it's replaced" {
+  with_server(() => {
+    _ = add_gala()
+    move_clock(10m)
+    batch: List<(Int, Int, Str)> = [
+      (1, 0, "play"),
+      (2, 1000, "buffer_ready"),
+      (3, 60_000, "subtitles_on"),
+      (4, 120_000, "buffer_empty"),
+      (5, 125_000, "end"),
+    ]
+
+    for _ in 0..2 {
+      reply = post(1, "tv", batch)
+      expect reply.status() == 200 and reply.int_at("next_seq") == 6
+      expect gala_report("totals").int_at("unknown_events") == 1
+      expect gala_report("devices").int_at("devices.0.totals.unknown_events") == 1
+    }
+
+    expect timelines(1) == ["starting 1000, playing 119000, stalled 5000"]
+    expect engineer().get(player_path(1)).text_at("sessions.0.stalls.0.outcome") == "left"
+
+    before = all_answers(1)
+    expect post(1, "tv", [(3, 60_000, "heartbeat")]).status() == 200
+    expect all_answers(1)
+      == before.map(body => body.replace(`"unknown_events":1`, `"unknown_events":0`))
+  })
+}
+
+fn gala_report(name: Str) -> Reply { engineer().get("/broadcasts/gala/{name}") }
+
+fn all_answers(player: Int) -> List<Text> {
+  reports = ["totals", "devices", "audience?step_seconds=10", "stalls"]
+  reports.map(name => gala_report(name).body) + [engineer().get(player_path(player)).body]
+}
+
+// Each of a player's sessions, as in "starting 400, playing 600".
+fn timelines(player: Int) -> List<Text> {
+  reply = engineer().get(player_path(player))
+  List.filled_by(reply.int_at("sessions.size"), index => {
+    spans = "sessions.{index}.timeline"
+    List
+      .filled_by(reply.int_at("{spans}.size"), at => {
+        "{reply.text_at("{spans}.{at}.state")} {reply.int_at("{spans}.{at}.ms")}"
+      })
+      .join(", ")
+  })
+}
+
 test "a player on any site can post, with fields of its own" {
   with_server(() => {
     _ = add_gala()
