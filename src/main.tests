@@ -149,6 +149,41 @@ test "an event of an unknown type keeps its session going, and is counted until 
   })
 }
 
+const known_types: List<Text> = [
+  "play", "pause", "seek", "player_seek", "buffer_empty", "buffer_ready", "quality_changed",
+  "heartbeat", "end",
+]
+
+// One player sends heartbeats. The other sends unknown types in their place, and also gives some of
+// its other events' numbers and times to unknown types.
+test "no unknown type costs a player anything, wherever it comes" (name: Text, seed: u64) {
+  set_time_limit(120s)
+  var rng = random.new(seed), names: List<Text> = [name, "", "unknown", "Play", "end ", "ä\"\n"]
+  names.retain(each => not known_types.has(each))
+  var events = random_events(edit rng)
+  events = events.group_by(each => each.seq).map((_, same) => same[0])
+
+  var plain = List<(Int, Int, Str)>(), mixed = List<(Int, Int, Str)>()
+  for Event { seq, at_ms, kind } in events {
+    is_unknown = not known_types.has(kind.name) or rng.below(4) == 0
+    plain.push((seq, at_ms, if is_unknown { "heartbeat" } else { kind.name }))
+    if not is_unknown { mixed.push((seq, at_ms, kind.name)) }
+    if is_unknown or rng.below(3) == 0 { mixed.push((seq, at_ms, names[rng.below(names.size)])) }
+  }
+
+  rng.shuffle(edit mixed)
+  with_server(() => {
+    _ = add_gala()
+    move_clock(2h)
+    receipt = post(1, "tv", plain)
+    for batch in mixed.chunks(15) { expect post(2, "tv", batch).status() == 200 }
+    expect post(2, "tv", mixed).body == receipt.body
+    expect engineer().get(player_path(2)).body == engineer().get(player_path(1)).body
+    expect gala_report("totals").int_at("unknown_events")
+      == plain.size - mixed.count(each => known_types.has(each.2))
+  })
+}
+
 fn gala_report(name: Str) -> Reply { engineer().get("/broadcasts/gala/{name}") }
 
 fn all_answers(player: Int) -> List<Text> {
