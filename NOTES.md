@@ -20,9 +20,9 @@
 - **Does a player count before its viewer presses play?** Here its first event begins a session,
   whatever that is. So one that preloads counts as a viewer who's playing, and one that's never played
   as an abandoned startup. If event 1 isn't `play`, it could wait for one, as it does after `end`.
-- **Should one bad event refuse its batch?** Here it does, even if it only has a type that this
-  service doesn't know. A player that keeps resending that batch is never heard from again. The
-  server could keep the other events, and treat an unknown type as a heartbeat.
+- **Should an unknown event give way to a known one with its number but a later time?** Here the
+  earlier one is kept, as a heartbeat would be, so the known one is lost. It takes a player that gives
+  one number to two events. The known one could be kept whatever its time.
 - **Is a paused viewer part of the audience?** Here they are, while their player sends heartbeats.
 - **How long should events be kept?** Nothing is removed.
 - **Should players have to prove who they are?** They don't, so anyone can post made-up sessions.
@@ -43,6 +43,7 @@
 7. Only staff can read the figures, and only engineers can read figures by device or one viewer's
    sessions.
 8. The work that one address's posts can cause is limited, whatever is in them.
+9. An event of an unknown type never costs a player its other events.
 
 ## Other rules
 - Events count in the order of their numbers. One that's dated before the event ahead of it is taken
@@ -51,8 +52,9 @@
   a stall, and a late heartbeat joins two sessions. `missing_events` counts the gaps in the numbers.
 - After a release that changes how events are read, stored sessions are rebuilt in the background.
   Until that's done, reports mix the old rules with the new.
-- If one number is given to two events, the earlier-dated one is kept, and a tie goes by their types.
-  If a player names two devices, the one that sorts first is kept.
+- If one number is given to two events, the earlier-dated one is kept, and a tie goes by their types,
+  with an unknown type last. `unknown_events` counts only those that are kept, and their names aren't
+  stored. If a player names two devices, the one that sorts first is kept.
 - An open session is counted up to its last event, so the last 30 seconds of a live curve read low.
   `open_sessions` in the totals is the number who are watching now.
 - A player that's heard again after a silence begins a new session, in the state that it was in, and
@@ -69,7 +71,8 @@
 - A viewer is counted from their session's first millisecond up to, but not at, its last.
 - A broadcast's times only set its curve's default range. Its totals cover all of its events.
 - A batch is refused whole if an event is malformed, is numbered over 25,000 or is dated more than a
-  day ahead, or if it's over 256 KiB. Unknown fields in it are ignored.
+  day ahead, or if it's over 256 KiB. Unknown fields in it are ignored. A `type` is malformed if it
+  isn't a string of valid Unicode.
 - Players don't sign in, and may post from any site's page, up to 5,000 times a second from one
   address. A device's name has up to 64 characters, and a curve up to 100,000 points.
 - An address gets 429 for the rest of a quarter of a second once it has caused 125,000 units of work

@@ -11,7 +11,7 @@ pub const max_seq = 25_000
 // A player numbers its events from 1, in the order that they happened.
 pub type Seq = Int where 1 <= it <= max_seq
 
-// `Event.outranks` breaks ties by this order, so add new kinds at the end.
+// `Event.outranks` breaks ties by this order, so add new kinds just before `unknown`.
 pub type Kind =
   | play  // The viewer asked to start, or to go on.
   | pause
@@ -22,12 +22,25 @@ pub type Kind =
   | quality_changed
   | heartbeat
   | end
+  | unknown  // Any other type. It does what a heartbeat does.
 
 pub data Event { seq: Seq, at_ms: UnixMs, kind: Kind }
-pub Event is Json { kind as "type" }
+
+// An event as its player sends it. An app may be newer than this server, so any type is accepted.
+pub data PostedEvent { seq: Seq, at_ms: UnixMs, type_name: Text }
+pub PostedEvent is Json { type_name as "type" }
+
+pub fn PostedEvent.event(self) -> Event {
+  Event { seq: @seq, at_ms: @at_ms, kind: Kind.from_name(@type_name) else :unknown }
+}
 
 // If a player gives one number to two events, the one that outranks the other is kept. That's the
 // earlier one, and not the first to arrive, so that the order of arrival can't matter.
 pub fn Event.outranks(self, other: Event) -> Bool {
+  // In a tie with an unknown type, the known one is kept.
+  claim if @at_ms == other.at_ms and (@kind is :unknown or other.kind is :unknown) {
+    result == (@kind is not :unknown)
+  }
+
   @at_ms < other.at_ms or (@at_ms == other.at_ms and Int(@kind) < Int(other.kind))
 }

@@ -162,6 +162,7 @@ fn advance(edit player: Player, event: Event) {
 
   player.history.add(event)
   player.event_count += 1
+  if event.kind is :unknown { player.unknown_events += 1 }
   player.last_seq = event.seq
   if event.seq == player.next_seq { player.next_seq += 1 }
 }

@@ -7,7 +7,7 @@ import server/scenarios {
   Reply, TestClient, anonymous, as_user, becomes_true, kill, move_clock, power_loss, start, wait,
 }
 import server/two_worlds
-import ./event { Event }
+import ./event { Event, PostedEvent }
 import ./examples { add_outdated_player, event_at, player_id, random_events }
 import ./model { ModelPlayer, model_player, model_totals }
 import ./stalls { Outcome }
@@ -105,13 +105,15 @@ test "a batch with a bad event is refused whole" {
     expect post(1, "tv", [(1, 0, "play")]).status() == 404
     _ = add_gala()
     expect post(1, "tv", []).status() == 400 and post(1, " ", [(1, 0, "play")]).status() == 400
-    for bad in [
-      (0, 0, "play"),
-      (25_001, 0, "play"),
-      (2, 0, "dance"),
-      (2, -nine_oclock - 1, "end"),
-    ] {
+    for bad in [(0, 0, "play"), (25_001, 0, "play"), (2, -nine_oclock - 1, "end")] {
       expect post(1, "tv", [(1, 0, "play"), bad]).status() == 400
+    }
+
+    for bad_type in [`,"type":7`, `,"type":null`, `,"type":["play"]`, ""] {
+      events = `{"seq":1,"at_ms":5,"type":"play"},{"seq":2,"at_ms":5` + bad_type + "}"
+      reply =
+        anonymous().post("{player_path(1)}/events", `{"device":"tv","events":[` + events + "]}")
+      expect reply.status() == 400 and reply.text_at("field") == "events[1].type"
     }
 
     tomorrow = post(1, "tv", [(1, 0, "play"), (2, 25 * 3_600_000, "end")])
@@ -360,7 +362,7 @@ test "a broadcast's totals count a silent viewer as gone only once their session
         "times":\{"starting_ms":12000,"playing_ms":94000,"paused_ms":0,"seeking_ms":0,"stalled_ms":7000},
         "startups":\{"count":2,"wait_ms":4000,"longest_wait_ms":3000,"abandoned":1},
         "stalls":\{"count":2,"longest_ms":5000,"ended_in_leaving":1},
-        "quality_changes":1,"missing_events":1}
+        "quality_changes":1,"missing_events":1,"unknown_events":0}
       """)
   })
 }
@@ -488,7 +490,18 @@ test "stalls that older rules stored are taken back once the server has started"
 }
 
 data Viewer { broadcast: Text, number: Int, model: ModelPlayer }
-data Batch is json.Json { device: Text, events: List<Event> }
+data Batch is json.Json { device: Text, events: List<PostedEvent> }
+
+fn batch_of(device: Str, events: [Event]) -> Batch {
+  Batch {
+    device,
+    events: events.map(each => PostedEvent {
+      seq: each.seq,
+      at_ms: each.at_ms,
+      type_name: each.kind.name,
+    }),
+  }
+}
 
 const device_names: List<Text> = ["phone", "tablet", "tv"]
 
@@ -505,7 +518,7 @@ fn post_a_random_night(edit rng: random.Rng) -> List<Viewer> {
         device = device_names[if rng.below(6) == 0 { rng.below(3) } else { usual }]
         named.push(device)
         path = "/broadcasts/{broadcast}/players/{player_id(number)}/events"
-        posts.push((path, Batch { device, events: batch }))
+        posts.push((path, batch_of(device, batch)))
       }
 
       viewers.push(Viewer { broadcast, number, model: model_player(named, events) })
@@ -589,7 +602,7 @@ const stranger = "203.0.113.7"
 
 fn post_from(address: Str, number: Int, events: [Event]) -> Reply {
   client = anonymous().with_header("x-forwarded-for", address)
-  client.post("{player_path(number)}/events", json.encode(Batch { device: "tv", events }))
+  client.post("{player_path(number)}/events", json.encode(batch_of("tv", events)))
 }
 
 const big_player_size = 8000

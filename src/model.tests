@@ -56,7 +56,8 @@ pub fn model_sessions(posted: [Event]) -> List<ModelSession> {
 }
 
 fn one_for_each_number(posted: [Event]) -> List<Event> {
-  var events = posted.sorted_by(event => (event.seq, event.at_ms, Int(event.kind)))
+  var events =
+    posted.sorted_by(event => (event.seq, event.at_ms, event.kind == :unknown, Int(event.kind)))
   events.dedup_by(event => event.seq)
   events
 }
@@ -113,7 +114,12 @@ pub fn ModelSession.stalls(self, now_ms: Int) -> List<Stall> {
   found
 }
 
-pub data ModelPlayer { device: Text, sessions: List<ModelSession>, missing_events: Int }
+pub data ModelPlayer {
+  device: Text,
+  sessions: List<ModelSession>,
+  missing_events: Int,
+  unknown_events: Int,
+}
 
 pub fn model_player(devices: [Text], posted: [Event]) -> ModelPlayer {
   numbers = posted.map(event => Int(event.seq))
@@ -122,6 +128,7 @@ pub fn model_player(devices: [Text], posted: [Event]) -> ModelPlayer {
     device: devices.sorted()[0],
     sessions: model_sessions(posted),
     missing_events: expected.count(seq => not numbers.has(seq)),
+    unknown_events: one_for_each_number(posted).count(event => event.kind == :unknown),
   }
 }
 
@@ -141,6 +148,7 @@ pub data ModelTotals is Json {
   stalls: Stalls,
   quality_changes: Int,
   missing_events: Int,
+  unknown_events: Int,
 }
 
 pub fn model_totals(players: [ModelPlayer], now_ms: Int) -> ModelTotals {
@@ -175,5 +183,6 @@ pub fn model_totals(players: [ModelPlayer], now_ms: Int) -> ModelTotals {
     },
     quality_changes: sessions.sum(each => each.kinds.count(kind => kind == :quality_changed)),
     missing_events: players.sum(player => player.missing_events),
+    unknown_events: players.sum(player => player.unknown_events),
   }
 }

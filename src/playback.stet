@@ -58,7 +58,7 @@ pub fn Playback.after(self, kind: Kind, at_ms: UnixMs) -> Playback {
       Playback { ..self, wait: if @has_just_landed(at_ms) { :seek } else { :refill } }
     }
     :buffer_ready => Playback { ..self, wait: :nothing, seek: @seek.after(kind, at_ms) }
-    :player_seek | :quality_changed | :heartbeat | :end => self
+    :player_seek | :quality_changed | :heartbeat | :end | :unknown => self
   }
 }
 

@@ -36,12 +36,13 @@ pub proof fn next_seq_is_first_missing(state: State, broadcast: Str, id: Uuid, s
 pub spec fn describes(player: Player, events: [Event]) -> Bool {
   opaque
 
-  Player { device: _, history, event_count, last_seq, next_seq } = player
+  Player { device: _, history, event_count, last_seq, next_seq, unknown_events } = player
   is_ascending(events)
     and replayed(events) == history
     and event_count == events.size
     and last_seq == (events.last()?.seq else 0)
     and is_first_missing(next_seq, events)
+    and unknown_events == events.count(event => event.kind is :unknown)
 }
 
 spec fn is_first_missing(seq: Int, events: [Event]) -> Bool {

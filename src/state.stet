@@ -23,6 +23,7 @@ pub data Player {
   event_count: Int,
   last_seq: Int,
   next_seq: Int,  // the lowest number that hasn't arrived
+  unknown_events: Int = 0,
 }
 
 pub fn Player.missing_events(self) -> Int { @last_seq - @event_count }

@@ -24,6 +24,7 @@ pub type Totals {
   pub readonly stalls: Stalls = Stalls {},
   pub readonly quality_changes: Int = 0,
   pub readonly missing_events: Int = 0,
+  pub readonly unknown_events: Int = 0,
 }
   claim @times.starting_ms
       + @times.playing_ms
@@ -44,6 +45,7 @@ pub fn Totals.add_player(edit self, player: Player, now: Moment) {
 
   @players += 1
   @missing_events += player.missing_events()
+  @unknown_events += player.unknown_events
   for index, session in player.history.sessions {
     invariant @times.stalled_ms
       == old @times.stalled_ms + stalled_ms(player.history.sessions[..index])
