@@ -44,6 +44,7 @@
    sessions.
 8. The work that one address's posts can cause is limited, whatever is in them.
 9. An event of an unknown type never costs a player its other events.
+10. Stored sessions follow today's rules.
 
 ## Other rules
 - Events count in the order of their numbers. One that's dated before the event ahead of it is taken
