@@ -21,6 +21,7 @@ pub fn player_id(number: Int) -> Uuid {
 // Stores a player as the first version of the rules did, which ignored its seek and saw a stall.
 pub fn add_outdated_player(edit state: State, broadcast: Str, number: Int) {
   timed: List<(UnixMs, Kind)> = [
+    (0, :play),
     (0, :buffer_ready),
     (9000, :end),
     (10_000, :seek),

@@ -20,22 +20,34 @@ test "the latest session is open until 90 seconds after its last event" {
 }
 
 test "a player comes back from a silence doing what it did before" {
-  history = history_of([(0, :buffer_ready), (10, :pause), (200_000, :heartbeat), (200_500, :end)])
+  history = history_of([
+    (0, :play),
+    (0, :buffer_ready),
+    (10, :pause),
+    (200_000, :heartbeat),
+    (200_500, :end),
+  ])
   expect history.sessions[1].times() == Times { paused_ms: 500 }
   expect history.sessions[1].startup == :not_needed
   expect history.status(1, Moment.epoch()) == :ended
 }
 
 test "after an end, only play begins a session, which starts afresh" {
-  history =
-    history_of([(0, :buffer_ready), (10, :end), (20, :heartbeat), (30, :play), (70, :buffer_ready)])
+  history = history_of([
+    (0, :play),
+    (0, :buffer_ready),
+    (10, :end),
+    (20, :heartbeat),
+    (30, :play),
+    (70, :buffer_ready),
+  ])
 
   expect history.bounds() == [(0, 10), (30, 70)]
   expect history.sessions[1].times() == Times { starting_ms: 40 }
 }
 
 test "an end that follows a silence begins no session" {
-  history = history_of([(0, :buffer_ready), (500_000, :end), (500_010, :heartbeat)])
+  history = history_of([(0, :play), (0, :buffer_ready), (500_000, :end), (500_010, :heartbeat)])
   expect history.bounds() == [(0, 0)] and history.status(0, Moment.epoch()) == :fell_silent
 }
 
@@ -64,7 +76,7 @@ test "buffering after a seek back into a stream that has ended isn't a stall" {
 
 // Whether a player that starts again after these events is stalled when its buffer empties at 12 s.
 fn stalls_on_replay(earlier: [(UnixMs, Kind)]) -> Bool {
-  var events: List<(UnixMs, Kind)> = [(0, :buffer_ready)]
+  var events: List<(UnixMs, Kind)> = [(0, :play), (0, :buffer_ready)]
   events.extend(earlier)
   events.extend([(11_000, :play), (11_500, :buffer_ready), (12_000, :buffer_empty)])
   history_of(events).sessions[1].playback.activity() is :stalled
@@ -87,6 +99,7 @@ test "after an end, only the viewer's own seek excuses buffering" {
 
 test "buffering just after a seek isn't a stall, even if the events between are dated too early" {
   history = history_of([
+    (0, :play),
     (0, :buffer_ready),
     (9000, each(Kind.heartbeat, Kind.end)),
     (20_000, :seek),

@@ -13,18 +13,23 @@ fn after_posts(posts: [(Device, List<Event>)]) -> Player {
 }
 
 test "a late seek turns a stall into seeking" {
-  early = [event_at(1, 0, :buffer_ready), event_at(3, 110, :buffer_empty), event_at(4, 500, :end)]
+  early = [
+    event_at(1, 0, :play),
+    event_at(2, 0, :buffer_ready),
+    event_at(4, 110, :buffer_empty),
+    event_at(5, 500, :end),
+  ]
   before = after_posts([("tv", early)])
   expect before.history.sessions[0].times().stalled_ms == 390
-  expect before.next_seq == 2 and before.missing_events() == 1
+  expect before.next_seq == 3 and before.missing_events() == 1
 
-  after = after_posts([("tv", early), ("tv", [event_at(2, 100, :seek)])])
+  after = after_posts([("tv", early), ("tv", [event_at(3, 100, :seek)])])
   expect after.history.sessions[0].times().stalled_ms == 0
-  expect after.next_seq == 5 and after.missing_events() == 0
+  expect after.next_seq == 6 and after.missing_events() == 0
 }
 
 test "a late heartbeat joins two sessions" {
-  early = [event_at(1, 0, :buffer_ready), event_at(3, 120_000, :heartbeat)]
+  early = [event_at(1, 0, :play), event_at(3, 120_000, :heartbeat)]
   expect after_posts([("tv", early)]).history.sessions.size == 2
   joined = after_posts([("tv", early), ("tv", [event_at(2, 60_000, :heartbeat)])])
   expect joined.history.sessions.size == 1

@@ -7,7 +7,7 @@ import server/scenarios {
   Reply, TestClient, anonymous, as_user, becomes_true, kill, move_clock, power_loss, start, wait,
 }
 import server/two_worlds
-import ./event { Event, PostedEvent }
+import ./event { Event, Kind, PostedEvent }
 import ./examples { add_outdated_player, event_at, player_id, random_events }
 import ./model { ModelPlayer, model_player, model_totals }
 import ./stalls { Outcome }
@@ -304,7 +304,12 @@ test "the totals by device are for engineers, and editors keep the totals and th
 }
 
 fn post_a_stall(player: Int, device: Str = "tv") -> Reply {
-  post(player, device, [(1, 0, "buffer_ready"), (2, 900, "buffer_empty"), (3, 4000, "end")])
+  post(player, device, [
+    (1, 0, "play"),
+    (2, 0, "buffer_ready"),
+    (3, 900, "buffer_empty"),
+    (4, 4000, "end"),
+  ])
 }
 
 test "a stranger can't tell that someone has watched, even from their own receipt" {
@@ -477,7 +482,7 @@ fn main_on_outdated_data() -> u8 {
 test "stalls that older rules stored are taken back once the server has started" {
   scenarios.run(main_on_outdated_data, settings: token_settings, () => {
     _ = add_gala()
-    statuses = tasks.map_index(3, i => post(i * 70, "tv", [(8, 0, "heartbeat")]).status())
+    statuses = tasks.map_index(3, i => post(i * 70, "tv", [(9, 0, "heartbeat")]).status())
     expect statuses.all(status => status == 200)
     power_loss()
     start([])
@@ -485,7 +490,7 @@ test "stalls that older rules stored are taken back once the server has started"
     totals = "/broadcasts/gala/totals"
     expect becomes_true(1m, () => editor().get(totals).int_at("stalls.count") == 0)
     expect editor().get(totals).int_at("times.seeking_ms") == 150 * 3000
-    expect post(140, "tv", [(9, 0, "heartbeat")]).int_at("next_seq") == 10
+    expect post(140, "tv", [(10, 0, "heartbeat")]).int_at("next_seq") == 11
   })
 }
 
@@ -610,10 +615,11 @@ const big_player_size = 8000
 type Shape = one_span | many_spans | many_sessions
 
 fn Shape.event(self, seq: Int) -> Event {
+  steady: Kind = if seq == 1 { :play } else { :heartbeat }
   match self {
-    :one_span => event_at(seq, 1000 + seq, :heartbeat)
+    :one_span => event_at(seq, 1000 + seq, steady)
     :many_spans => event_at(seq, 1000 + seq, if seq % 2 == 0 { :pause } else { :play })
-    :many_sessions => event_at(seq, seq * 100_000, :heartbeat)
+    :many_sessions => event_at(seq, seq * 100_000, steady)
   }
 }
 

@@ -112,7 +112,7 @@ test "a post between two rounds is kept, whether or not its player has been rebu
   run_round(edit state, max_events: 1)
   for number in 0..2 {
     _ = intake.record(edit state, "gala", player_id(number), "tv", [
-      Event { seq: 8, at_ms: 20_000, kind: :play },
+      Event { seq: 9, at_ms: 20_000, kind: :play },
     ])
   }
 

@@ -3,7 +3,7 @@ import ./examples { history_of }
 
 // The length and outcome of each stall, for a session that's playing at 0 and stalls at 1000.
 fn outcomes(later: [(UnixMs, Kind)], now_ms: UnixMs = 10_000) -> List<(Int, Outcome)> {
-  var events: List<(UnixMs, Kind)> = [(0, :buffer_ready), (1000, :buffer_empty)]
+  var events: List<(UnixMs, Kind)> = [(0, :play), (0, :buffer_ready), (1000, :buffer_empty)]
   events.extend(later)
   history = history_of(events)
   stalls = stalls_in(history.sessions[0], history.status(0, Moment.from_ms(now_ms)))

@@ -100,8 +100,8 @@ def check_the_night(players):
 
 def check_the_limits():
     register("limits")
-    most_stalls = [(i * 10, "buffer_empty" if i % 2 else "buffer_ready") for i in range(MAX_SEQ)]
-    most_sessions = [(i * 100_000, "heartbeat") for i in range(MAX_SEQ)]
+    most_stalls = [(0, "play")] + [(i * 10, "buffer_ready" if i % 2 else "buffer_empty") for i in range(1, MAX_SEQ)]
+    most_sessions = [(0, "play")] + [(i * 100_000, "heartbeat") for i in range(1, MAX_SEQ)]
     for player, events in enumerate([numbered(most_stalls), numbered(most_sessions)]):
         # Last first, so that every post rebuilds the player's sessions.
         for first in reversed(range(0, MAX_SEQ, MAX_BATCH)):
@@ -112,8 +112,8 @@ def check_the_limits():
 
     limits = reports("limits")
     assert limits["totals"]["sessions"] == 1 + MAX_SEQ
-    assert limits["totals"]["stalls"]["count"] == MAX_SEQ // 2
-    assert len(limits["stalls?limit=500"]["players"][0]["stalls"]) == MAX_SEQ // 2
+    assert limits["totals"]["stalls"]["count"] == (MAX_SEQ - 1) // 2
+    assert len(limits["stalls?limit=500"]["players"][0]["stalls"]) == (MAX_SEQ - 1) // 2
     for player, count in enumerate([1, MAX_SEQ]):
         assert len(call("GET", f"/broadcasts/limits/players/{uuid.UUID(int=player)}")["sessions"]) == count
     curve = call("GET", "/broadcasts/limits/audience?step_seconds=1&to=2024-12-07T21:46:40Z")
@@ -125,7 +125,7 @@ def check_a_flood():
     path = f"/broadcasts/limits/players/{uuid.UUID(int=1)}/events"
     began, statuses = time.monotonic(), []
     while len(statuses) < 100:
-        events = numbered([(-1 - len(statuses), "heartbeat")])
+        events = numbered([(-1 - len(statuses), "play")])
         statuses.append(send("POST", path, {"device": "tv", "events": events})[0])
 
     # Each that's accepted replays 25,000 events and writes most of a megabyte, while others wait.
