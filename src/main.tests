@@ -9,8 +9,11 @@ import server/scenarios {
 import server/two_worlds
 import ./event { Event, Kind, PostedEvent }
 import ./examples { add_outdated_player, event_at, player_id, random_events }
+import ./history { History }
+import ./intake
 import ./model { ModelPlayer, model_player, model_totals }
 import ./stalls { Outcome }
+import ./state { Rebuild }
 
 with scenarios
 
@@ -123,9 +126,7 @@ test "a batch with a bad event is refused whole" {
 }
 
 test "an event of an unknown type keeps its session going, and is counted until it's replaced" {
-  with_server(() => {
-    _ = add_gala()
-    move_clock(10m)
+  with_past_gala(() => {
     batch: List<(Int, Int, Str)> = [
       (1, 0, "play"),
       (2, 1000, "buffer_ready"),
@@ -213,6 +214,154 @@ test "a player on any site can post, with fields of its own" {
     page = anonymous().with_header("origin", "https://news.example")
     reply = page.post("{player_path(1)}/events", body)
     expect reply.status() == 200 and reply.header("access-control-allow-origin") == "*"
+  })
+}
+
+// Numbers the events from 1.
+fn post_in_order(player: Int, events: [(Int, Str)]) -> Reply {
+  post(player, "tv", List.filled_by(events.size, i => (i + 1, events[i].0, events[i].1)))
+}
+
+fn with_past_gala(scene: fn()) {
+  with_server(() => {
+    _ = add_gala()
+    move_clock(10m)
+    scene()
+  })
+}
+
+const preloaded_viewing: List<(Int, Int, Str)> = [
+  (1, 0, "buffer_ready"),
+  (2, 30_000, "heartbeat"),
+  (3, 50_000, "play"),
+  (4, 60_000, "end"),
+]
+
+fn expect_preloaded_viewing() {
+  expect timelines(1) == ["playing 10000"]
+  expect engineer().get(player_path(1)).text_at("sessions.0.first_event_at")
+    == "2027-03-01T09:00:50.000Z"
+  expect gala_report("totals").body == compact("""
+    \{"players":1,"sessions":1,"open_sessions":0,"length_ms":10000,
+      "times":\{"starting_ms":0,"playing_ms":10000,"paused_ms":0,"seeking_ms":0,"stalled_ms":0},
+      "startups":\{"count":1,"wait_ms":0,"longest_wait_ms":0,"abandoned":0},
+      "stalls":\{"count":0,"longest_ms":0,"ended_in_leaving":0},
+      "quality_changes":0,"missing_events":0,"unknown_events":0}
+    """)
+
+  expect gala_report("devices").json_at("devices.0.totals") == gala_report("totals").body
+  curve = gala_report("audience?step_seconds=10")
+  expect curve.int_at("points.4.viewers") == 0 and curve.int_at("points.5.viewers") == 1
+}
+
+test "a player that has preloaded is watching from play, with no startup wait" {
+  with_past_gala(() => {
+    _ = post(1, "tv", preloaded_viewing)
+    expect_preloaded_viewing()
+  })
+}
+
+test "a player that only preloads has no session" {
+  with_past_gala(() => {
+    _ = post_in_order(1, [(0, "buffer_ready"), (30_000, "heartbeat"), (60_000, "heartbeat")])
+    totals = gala_report("totals")
+    expect totals.int_at("players") == 1
+    for name in ["sessions", "length_ms", "startups.count", "startups.abandoned"] {
+      expect totals.int_at(name) == 0
+    }
+
+    expect gala_report("audience").int_at("peak.viewers") == 0
+    expect engineer().get(player_path(1)).status() == 200 and timelines(1).is_empty()
+    _ = post(1, "tv", [(5, 90_000, "heartbeat")])
+    expect gala_report("totals").int_at("missing_events") == 1 and timelines(1).is_empty()
+  })
+}
+
+test "until event 1 arrives, the first event that has arrived begins a session" {
+  with_past_gala(() => {
+    _ = post(1, "tv", preloaded_viewing[1..])
+    expect timelines(1) == ["starting 30000"]
+      and gala_report("totals").int_at("missing_events") == 1
+    expect engineer().get(player_path(1)).text_at("sessions.0.first_event_at")
+      == "2027-03-01T09:00:30.000Z"
+
+    _ = post(1, "tv", preloaded_viewing[..1])
+    expect_preloaded_viewing()
+  })
+}
+
+test "a buffer that's filled after an end counts at the next play" {
+  with_past_gala(() => {
+    _ = post_in_order(1, [
+      (0, "play"),
+      (1000, "buffer_ready"),
+      (9000, "end"),
+      (10_000, "seek"),
+      (10_500, "buffer_ready"),
+      (11_000, "play"),
+      (12_000, "buffer_empty"),
+      (13_000, "buffer_ready"),
+      (40_000, "end"),
+    ])
+
+    expect timelines(1)
+      == ["starting 1000, playing 8000", "playing 1000, seeking 1000, playing 27000"]
+    expect engineer().get(player_path(1)).text_at("sessions.1.first_event_at")
+      == "2027-03-01T09:00:11.000Z"
+    totals = gala_report("totals")
+    expect totals.int_at("stalls.count") == 0
+    expect totals.json_at("startups")
+      == `{"count":2,"wait_ms":1000,"longest_wait_ms":1000,"abandoned":0}`
+  })
+}
+
+test "a buffer that's lost before play has to be filled again" {
+  lost_by = each("seek", "buffer_empty", "end")
+  with_past_gala(() => {
+    _ = post_in_order(1, [
+      (0, "buffer_ready"),
+      (5000, lost_by),
+      (6000, "play"),
+      (8000, "buffer_ready"),
+      (20_000, "end"),
+    ])
+
+    expect timelines(1) == ["starting 2000, playing 12000"]
+    expect engineer().get(player_path(1)).text_at("sessions.0.first_event_at")
+      == "2027-03-01T09:00:06.000Z"
+  })
+}
+
+// Stores `preloaded_viewing` as version 3 of the rules did, with a minute of playing.
+fn store_preloaded_player() {
+  events = preloaded_viewing.map(((seq, ms, type_name)) => {
+    PostedEvent { seq, at_ms: nine_oclock + ms, type_name }.event()
+  })
+
+  with saved_state.Store = saved_state_disk.open(database) {
+    database.change(rules.no_caller(), (state, _) => {
+      var player = intake.record(edit state, "gala", player_id(1), "tv", events).player
+
+      // Those rules read every player as today's do one whose event 1 is missing.
+      player.history = History()
+      for event in events { player.history.add(Event { ..event, seq: event.seq + 1 }) }
+      expect player.history.sessions[0].ms_in(:playing) == 60_000
+      state.players.put(("gala", player_id(1)), player)
+      state.rebuild = Rebuild { rules_version: 3 }
+    })
+  }
+}
+
+fn main_on_version_3_data() -> u8 {
+  store_preloaded_player() catch _ { return 1 }
+  main()
+}
+
+test "preloading that version 3 stored as playing is taken back, with no further post" {
+  scenarios.run(main_on_version_3_data, settings: token_settings, () => {
+    _ = add_gala()
+    expect becomes_true(1m, () => gala_report("totals").int_at("times.playing_ms") == 10_000)
+    expect_preloaded_viewing()
   })
 }
 
