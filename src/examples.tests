@@ -45,13 +45,16 @@ const gaps_ms = [0, 0, 1, 500, 1500, 1999, 2000, 2001, 30_000, 90_000, 90_001, -
 const kinds: List<Kind> =
   Kind.all + [:play, :seek, :buffer_empty, :buffer_empty, :buffer_ready, :buffer_ready]
 
-// A player's events, with some lost, some repeated and some numbers given twice.
+// A player's events, with some lost, some repeated and some numbers given twice. Half of
+// the players begin with `play`, and any event but the last may be lost.
 pub fn random_events(edit rng: random.Rng, from_ms: Int = 100_000) -> List<Event> {
   var events = List<Event>(), at_ms = from_ms
-  for seq in 1..=1 + rng.below(40) {
+  last_seq = 1 + rng.below(40)
+  for seq in 1..=last_seq {
     at_ms += gaps_ms[rng.below(gaps_ms.size)]
-    if seq > 1 and rng.below(10) == 0 { continue }
-    events.push(event_at(seq, at_ms, kinds[rng.below(kinds.size)]))
+    if seq < last_seq and rng.below(10) == 0 { continue }
+    kind: Kind = if seq == 1 and rng.below(2) == 0 { :play } else { kinds[rng.below(kinds.size)] }
+    events.push(event_at(seq, at_ms, kind))
     if rng.below(10) == 0 { events.push(events[rng.below(events.size)]) }
     if rng.below(10) == 0 {
       events.push(event_at(seq, at_ms + rng.below(2), kinds[rng.below(kinds.size)]))

@@ -96,9 +96,9 @@ test "all the totals and stalls of several players agree with a plain model" (se
   }
 
   // Look just before each player falls silent, and just after.
-  for each in models {
+  for last_ms in models.filter_map(each => each.last_ms()) {
     for gap_ms in [90_000, 90_001] {
-      now = Moment.from_ms(each.last_ms() + gap_ms)
+      now = Moment.from_ms(last_ms + gap_ms)
       var totals = Totals()
       for index, player in players {
         totals.add_player(player, now)

@@ -694,7 +694,8 @@ test "every report on a random night agrees with a plain model" (seed: u64) {
     move_clock(Duration.from_seconds(rng.below(600)))
 
     // Requests take a little time, so don't ask just as a session falls silent.
-    while everyone.any(each => 0 <= each.model.last_ms() + 90_000 - Clock.now().ms() < 1000) {
+    last_times = everyone.filter_map(each => each.model.last_ms())
+    while last_times.any(last_ms => 0 <= last_ms + 90_000 - Clock.now().ms() < 1000) {
       move_clock(1s)
     }
 

@@ -17,12 +17,14 @@ pub data ModelSession {
   moments: List<(Activity, Int)>,
   last_activity: Activity,
   needs_first_frame: Bool,
+  is_preloaded: Bool,  // Its first frame was ready before its `play`.
   kinds: List<Kind> = [],
   is_followed: Bool = false,  // The player was heard from again, after this session.
 }
 
 pub fn model_sessions(posted: [Event]) -> List<ModelSession> {
-  var sessions = List<ModelSession>(), heard = List<Heard>(), began = 0, is_stopped = false
+  var sessions = List<ModelSession>(), heard = List<Heard>(), began = 0
+  var is_stopped = posted.any(event => event.seq == 1)
   for event in one_for_each_number(posted) {
     before_ms = sessions.last()?.last_ms
     at_ms = max(event.at_ms, heard.last()?.at_ms else 0)
@@ -30,18 +32,21 @@ pub fn model_sessions(posted: [Event]) -> List<ModelSession> {
     heard.push(Heard { at_ms, kind: event.kind })
     if is_stopped and event.kind != :play { continue }
     follows_silence = before_ms is some(ms) and at_ms - ms > 90_000
-    if is_stopped { began = index }
+    starts_afresh = is_stopped or sessions.is_empty()
+    if starts_afresh { began = preloaded_at(heard[..index]) else index }
 
     if follows_silence { sessions[sessions.size - 1].is_followed = true }
     is_stopped = event.kind == :end
     if is_stopped and follows_silence { continue }
-    if began == index or follows_silence {
+    if starts_afresh or follows_silence {
       sessions.push(ModelSession {
         first_ms: at_ms,
         last_ms: at_ms,
         moments: [],
         last_activity: :starting,
-        needs_first_frame: not heard[began..index].any(each => each.kind == :buffer_ready),
+        needs_first_frame: starts_afresh
+          or not heard[began..index].any(each => each.kind == :buffer_ready),
+        is_preloaded: starts_afresh and began < index,
       })
     }
 
@@ -55,6 +60,12 @@ pub fn model_sessions(posted: [Event]) -> List<ModelSession> {
   sessions
 }
 
+// The `buffer_ready` that still stands after these events, if one does.
+fn preloaded_at(heard: [Heard]) -> Int? {
+  at = try heard.find_last_where(each => each.kind is :buffer_ready | :buffer_empty | :seek | :end)
+  if heard[at].kind == :buffer_ready { at } else { none }
+}
+
 fn one_for_each_number(posted: [Event]) -> List<Event> {
   var events =
     posted.sorted_by(event => (event.seq, event.at_ms, event.kind == :unknown, Int(event.kind)))
@@ -62,7 +73,8 @@ fn one_for_each_number(posted: [Event]) -> List<Event> {
   events
 }
 
-// The player last started afresh at `heard[began]`. Only a seek matters from before that.
+// The player last started afresh at `heard[began]`, or preloaded there for that start. Only a seek
+// matters from before that.
 fn activity_after(heard: [Heard], began: Int) -> Activity {
   run = heard[began..]
   if run.last_where(each => each.kind is :play | :pause)?.kind == :pause { return :paused }
@@ -93,6 +105,8 @@ fn ModelSession.story(self) -> List<(Activity, Int)> {
 pub fn ModelSession.ends_in_stall(self) -> Bool {
   @story().last_where(((activity, _)) => activity is :stalled | :playing) is some((:stalled, _))
 }
+
+fn ModelSession.got_first_frame(self) -> Bool { @is_preloaded or @kinds.has(:buffer_ready) }
 
 fn ModelSession.is_open(self, now_ms: Int) -> Bool {
   not @kinds.has(:end) and not @is_followed and now_ms <= @last_ms + 90_000
@@ -132,7 +146,7 @@ pub fn model_player(devices: [Text], posted: [Event]) -> ModelPlayer {
   }
 }
 
-pub fn ModelPlayer.last_ms(self) -> Int { @sessions[@sessions.size - 1].last_ms }
+pub fn ModelPlayer.last_ms(self) -> Int? { @sessions.last()?.last_ms }
 
 pub fn ModelPlayer.stalls(self, now_ms: Int) -> List<Stall> {
   @sessions.flat_map(each => each.stalls(now_ms))
@@ -155,7 +169,7 @@ pub fn model_totals(players: [ModelPlayer], now_ms: Int) -> ModelTotals {
   sessions = players.flat_map(player => player.sessions)
   found = players.flat_map(player => player.stalls(now_ms))
   starts = sessions.filter(each => each.needs_first_frame)
-  waits = starts.filter(each => each.kinds.has(:buffer_ready)).map(each => each.ms_in(:starting))
+  waits = starts.filter(each => each.got_first_frame()).map(each => each.ms_in(:starting))
   ModelTotals {
     players: players.size,
     sessions: sessions.size,
@@ -172,9 +186,7 @@ pub fn model_totals(players: [ModelPlayer], now_ms: Int) -> ModelTotals {
       count: waits.size,
       wait_ms: waits.sum(),
       longest_wait_ms: waits.max() else 0,
-      abandoned: starts.count(
-        each => not each.kinds.has(:buffer_ready) and not each.is_open(now_ms)
-      ),
+      abandoned: starts.count(each => not each.got_first_frame() and not each.is_open(now_ms)),
     },
     stalls: Stalls {
       count: found.size,
