@@ -17,9 +17,6 @@
   - If it's over 90 seconds behind, a viewer who's watching shows as gone, and their stall as left.
     If it's ahead, a silent session stays open for that much longer, up to a day.
   - If it's set back an hour, the next hour of viewing takes no time, and its stalls are lost.
-- **Does a player count before its viewer presses play?** Here its first event begins a session,
-  whatever that is. So one that preloads counts as a viewer who's playing, and one that's never played
-  as an abandoned startup. If event 1 isn't `play`, it could wait for one, as it does after `end`.
 - **Should an unknown event give way to a known one with its number but a later time?** Here the
   earlier one is kept, as a heartbeat would be, so the known one is lost. It takes a player that gives
   one number to two events. The known one could be kept whatever its time.
@@ -45,6 +42,7 @@
 8. The work that one address's posts can cause is limited, whatever is in them.
 9. An event of an unknown type never costs a player its other events.
 10. Stored sessions follow today's rules.
+11. Time before a viewer presses play is never counted, once the player's first event has arrived.
 
 ## Other rules
 - Events count in the order of their numbers. One that's dated before the event ahead of it is taken
@@ -60,8 +58,9 @@
   `open_sessions` in the totals is the number who are watching now.
 - A player that's heard again after a silence begins a new session, in the state that it was in, and
   with no new startup if it had shown a frame.
-- After `end`, no time is counted until `play`, which starts afresh and needs a `buffer_ready` of its
-  own. Only the viewer's latest seek is remembered, including one that's made in between.
+- A player that's waiting for `play` counts in `players`, `missing_events` and `unknown_events`. The
+  `play` starts afresh, and remembers only whether the buffer is ready, and the viewer's latest seek.
+- While event 1 is missing, the first event that has arrived begins a session, whatever it is.
 - A seek before the first frame is part of starting. A pause isn't part of any wait, so a stall with
   a pause in the middle is two stalls.
 - A stall ended in leaving if it was the session's last, and the session closed, by `end` or by

@@ -9,11 +9,15 @@ pub const max_silence_ms = 90_000
 
 pub type History {
   pub readonly sessions: List<Session> = [],
-  pub readonly is_stopped: Bool = false,  // The player has sent `end`, and no `play` since.
+  // The player is waiting for `play`, after an `end` or an event 1 that was something else.
+  pub readonly is_stopped: Bool = false,
   // A viewer can seek while the player is stopped, when there's no session to remember it.
   pub readonly seek: Seek = :not_made,
   pub readonly stopped_ms: UnixMs = 0,  // the time of the latest event that's in no session
+  // The player has sent `buffer_ready`, and no `buffer_empty`, `seek` or `end` since.
+  pub readonly is_buffered: Bool = false,
 }
+  claim not (@is_buffered and @seek is :under_way)
   claim @is_stopped or @stopped_ms <= (@sessions.last()?.last_ms else 0)
 
   // A player is never in two sessions at once.
@@ -47,6 +51,11 @@ pub fn History.add(edit self, event: Event) {
 
   at_ms = max(event.at_ms, @latest_ms())
   @seek = @seek.after(event.kind, at_ms)
+  if event.kind is :buffer_ready { @is_buffered = true }
+  if event.kind is :buffer_empty | :seek | :end { @is_buffered = false }
+
+  // Nothing came before event 1, so the viewer hasn't pressed play yet.
+  if event.seq == 1 and @sessions.is_empty() { @is_stopped = true }
   next = @session_begun_at(at_ms)
 
   // Closing a player that has long been silent isn't another session.
@@ -68,9 +77,11 @@ spec fn watched_ms(sessions: [Session]) -> Int {
 
 // Returns none if an event at this time belongs to the latest session.
 fn History.session_begun_at(self, at_ms: UnixMs) -> Session? {
-  // Whatever comes first begins a session, since the `play` before it may be on its way.
-  latest = @sessions.last() else return Session.new(at_ms, Playback(@seek))
+  if @is_stopped and @is_buffered { return Session.preloaded(at_ms, @seek) }
   if @is_stopped { return Session.new(at_ms, Playback(@seek)) }
+
+  // While event 1 is missing, whatever comes first begins a session, since that may be a `play`.
+  latest = @sessions.last() else return Session.new(at_ms, Playback(@seek))
   if is_silence(at_ms - latest.last_ms) { return Session.new(at_ms, latest.playback) }
   none
 }

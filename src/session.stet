@@ -3,7 +3,7 @@ import json { Json }
 import time
 import server/store
 import ./event { Event, UnixMs }
-import ./playback { Activity, Playback }
+import ./playback { Activity, Playback, Seek }
 
 pub type SpanMs = Int where 1 <= it <= time.max_millis
 pub data Span { activity: Activity, ms: SpanMs }
@@ -28,6 +28,12 @@ pub Session is store.Row
 pub fn Session.new(at_ms: UnixMs, playback: Playback) -> Session {
   startup: Startup = if playback.wait is :first_frame { :waiting } else { :not_needed }
   Session { first_ms: at_ms, last_ms: at_ms, playback, startup }
+}
+
+// A session whose first frame was ready before its `play`, so that its startup takes no time.
+pub fn Session.preloaded(at_ms: UnixMs, seek: Seek) -> Session {
+  playback = Playback(seek).after(:buffer_ready, at_ms)
+  Session { first_ms: at_ms, last_ms: at_ms, playback, startup: :done }
 }
 
 pub fn Session.length_ms(self) -> Int { @last_ms - @first_ms }

@@ -10,9 +10,13 @@ pub fn time_before_play_is_never_counted(unplayed: [Event], play: Event, later: 
   claim result
 
   var history = History()
-  if not unplayed.is_empty() { wait(edit history, unplayed) }
-  had_no_session = history.sessions.is_empty()
+  for at, event in unplayed {
+    invariant history.sessions.is_empty() and (at == 0 or history.is_stopped)
 
+    history.add(event)
+  }
+
+  had_no_session = history.sessions.is_empty()
   history.add(play)
   for event in later {
     invariant not history.sessions.is_empty()
@@ -24,34 +28,44 @@ pub fn time_before_play_is_never_counted(unplayed: [Event], play: Event, later: 
   had_no_session and history.sessions.all(session => play.at_ms <= session.first_ms)
 }
 
-// After either kind of wait, `play` adds one session. It's playing, with a completed startup that
-// took no time, if the last word on the buffer was `buffer_ready`. Otherwise it's starting.
-pub fn play_begins_as_the_buffer_allows(before: History, unplayed: [Event], play: Event) -> Bool {
+// Either kind of wait adds nothing to the sessions, and its `play` adds one. That's playing, with a
+// completed startup that took no time, if the player has preloaded. Otherwise it's starting.
+pub fn play_begins_as_the_buffer_allows(
+  before: History,
+  unplayed: [Event],
+  play: Event,
+) -> ProofOnly<Bool> {
   proved require is_wait(before, unplayed) and play.kind is :play
   claim result
 
   var history = copy before
-  wait(edit history, unplayed)
+  history.add(unplayed[0])
   earlier = copy history.sessions
-  history.add(play)
+  for at in 1..unplayed.size {
+    invariant history.is_stopped and history.sessions == earlier
+    invariant history.is_buffered == has_preloaded(unplayed[..at])
 
-  begun = history.sessions.last() else return false
-  latest = unplayed.last_where(each => each.kind is :buffer_ready | :buffer_empty | :seek | :end)
-  history.sessions[..history.sessions.size - 1] == earlier
-    and begun.length_ms() == 0
-    and if latest is some(event) and event.kind is :buffer_ready {
-      begun.playback.activity() is :playing and begun.startup is :done
-    } else {
-      begun.playback.activity() is :starting and begun.startup is :waiting
-    }
+    history.add(unplayed[at])
+  }
+
+  history.add(play)
+  proof_only(
+    history.sessions.last() is some(begun)
+      and history.sessions == earlier + [begun]
+      and begun.length_ms() == 0
+      and if has_preloaded(unplayed) {
+        begun.playback.activity() is :playing and begun.startup is :done
+      } else {
+        begun.playback.activity() is :starting and begun.startup is :waiting
+      }
+  )
 }
 
-fn wait(edit history: History, unplayed: [Event]) {
-  proved require is_wait(history, unplayed)
-  claim history.is_stopped
-  claim if unplayed[0].seq == 1 and old history == History() { history.sessions.is_empty() }
-
-  for event in unplayed { history.add(event) }
+// Whether the latest event that tells of the buffer is a `buffer_ready`.
+spec fn has_preloaded(events: [Event]) -> Bool {
+  last = events.last() else return false
+  if last.kind is :buffer_ready | :buffer_empty | :seek | :end { return last.kind is :buffer_ready }
+  has_preloaded(events[..events.size - 1])
 }
 
 // A wait begins with an `end`, or with a new player's event 1.
