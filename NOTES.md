@@ -1,33 +1,9 @@
 # Notes
 
 ## Open questions
-- **How long is silence?** Here it's more than 90 seconds between two events, or since the last one,
-  which is three heartbeats. It's measured by the events' own times, since measuring by arrival
-  would make the totals depend on arrival.
-- **How soon is "right after" a seek?** Here it's until the player has buffered the new position, and
-  for 2 seconds after that, even if the stream has ended and been started again meanwhile. If `end`
-  comes before the position is buffered, the 2 seconds run from then, so that a seek which was given
-  up can't excuse a stall in a much later session. They also run during a pause, so a viewer who
-  seeks while paused, plays 7 seconds later and buffers at once has a stall. They could count only
-  playing time instead.
-- **Can players' clocks be trusted?** Here they are. Correcting them by when posts arrive would make
-  the totals depend on arrival, so the alternative is for players to date events by a steady timer
-  that they set from a server.
-  - A clock that's steadily off gives the right durations, at the wrong place on the audience curve.
-  - If it's over 90 seconds behind, a viewer who's watching shows as gone, and their stall as left.
-    If it's ahead, a silent session stays open for that much longer, up to a day.
-  - If it's set back an hour, the next hour of viewing takes no time, and its stalls are lost.
 - **Should an unknown event give way to a known one with its number but a later time?** Here the
   earlier one is kept, as a heartbeat would be, so the known one is lost. It takes a player that gives
   one number to two events. The known one could be kept whatever its time.
-- **Is a paused viewer part of the audience?** Here they are, while their player sends heartbeats.
-- **How long should events be kept?** Nothing is removed.
-- **Should players have to prove who they are?** They don't, so anyone can post made-up sessions.
-  A player's random id is all that protects it, and only engineers are shown those. Whoever learns
-  one can post as that player, and so alter or erase its sessions and see how many events it has
-  sent. Made-up sessions can't be removed, and every report reads them: after 20,000 full batches,
-  a report took 16 seconds, and one is cut off at 30. The limits on posts are for each address, so a
-  few addresses together can still keep the server busy.
 
 ## Rules that must always hold
 1. A session's starting, playing, paused, seeking and stalled milliseconds add up exactly to its
@@ -45,6 +21,13 @@
 11. Time before a viewer presses play is never counted, once the player's first event has arrived.
 
 ## Other rules
+- Silence is over 90 seconds between two events, or since the last one, by the events' own times.
+- "Right after" a seek is until the player has buffered the new position, and for 2 seconds more.
+  Those run through a pause, and through an `end` and a new `play`. If `end` cuts the seek short,
+  they run from that.
+- A paused viewer is part of the audience, while their player sends heartbeats.
+- Nothing is removed.
+- Players' clocks are trusted, and players don't sign in. README.md gives the limits of both.
 - Events count in the order of their numbers. One that's dated before the event ahead of it is taken
   to have happened at that event's time, even after `end`.
 - Figures cover the events that have arrived, so a late one can change them: a late seek takes back
@@ -73,8 +56,8 @@
 - A batch is refused whole if an event is malformed, is numbered over 25,000 or is dated more than a
   day ahead, or if it's over 256 KiB. Unknown fields in it are ignored. A `type` is malformed if it
   isn't a string of valid Unicode.
-- Players don't sign in, and may post from any site's page, up to 5,000 times a second from one
-  address. A device's name has up to 64 characters, and a curve up to 100,000 points.
+- Players may post from any site's page, up to 5,000 times a second from one address. A device's
+  name has up to 64 characters, and a curve up to 100,000 points.
 - An address gets 429 for the rest of a quarter of a second once it has caused 125,000 units of work
   in it. A post costs 10 for each event in it, 2 for each of its player's sessions and 1 for each span
   of their timelines. If it brings a late event, add 1 for each event that the player has. Posts that

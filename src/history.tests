@@ -112,3 +112,34 @@ test "buffering just after a seek isn't a stall, even if the events between are 
   expect history.sessions.sum(session => session.times().stalled_ms) == 0
   expect history.sessions.sum(session => session.times().seeking_ms) == 4500
 }
+
+// A 4 s stall, in two minutes of viewing. Any one event can be given another date.
+fn with_misdated(index: Size, at_ms: UnixMs) -> History {
+  var events: List<(UnixMs, Kind)> = [
+    (1_000_000, :play),
+    (1_001_000, :buffer_ready),
+    (1_030_000, :heartbeat),
+    (1_060_000, :buffer_empty),
+    (1_064_000, :buffer_ready),
+    (1_120_000, :end),
+  ]
+
+  events[index].0 = at_ms
+  history_of(events)
+}
+
+test "one event that's dated an hour ahead loses the viewing after it" {
+  history = with_misdated(2, 4_630_000)
+  expect history.bounds() == [(1_000_000, 1_001_000), (4_630_000, 4_630_000)]
+}
+
+test "one misdated event can lengthen a stall or erase it" {
+  (at_ms, stalled_ms) = each((1_100_000, 40_000), (0, 0))
+  expect with_misdated(4, at_ms).sessions[0].times().stalled_ms == stalled_ms
+}
+
+test "a play that's dated long before the rest is a startup of its own" {
+  history = with_misdated(0, 0)
+  expect history.bounds() == [(0, 0), (1_001_000, 1_120_000)]
+  expect history.sessions.map(session => session.startup) == [:waiting, :done]
+}

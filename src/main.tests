@@ -573,6 +573,18 @@ test "an editor reads the audience curve, over the broadcast or a part of it" {
   })
 }
 
+test "a paused viewer is part of the audience" {
+  with_past_gala(() => {
+    _ = post_in_order(1, [
+      (0, "play"),
+      (500, "buffer_ready"),
+      (900, "pause"),
+      (70_000, "heartbeat"),
+    ])
+    expect gala_report("audience").int_at("points.1.viewers") == 1
+  })
+}
+
 // A seek and the buffering after it, in three posts. Without the second, it would be a stall.
 fn post_part(part: Int) -> Reply {
   match part {

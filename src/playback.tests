@@ -56,3 +56,15 @@ test "a pause hides a wait, which shows again if the viewer plays too soon" {
   expect activities([(10, :seek), (20, :pause), (30, :buffer_ready), (40, :play)])
     == [:seeking, :paused, :paused, :playing]
 }
+
+test "the 2 seconds after a seek run through a pause" {
+  (empty_ms, expected) = each((3000, Activity.seeking), (3001, Activity.stalled))
+  seen = activities([
+    (10, :pause),
+    (20, :seek),
+    (1000, :buffer_ready),
+    (2900, :play),
+    (empty_ms, :buffer_empty),
+  ])
+  expect seen[4] == expected
+}
