@@ -18,12 +18,7 @@ pub fn time_before_play_is_never_counted(unplayed: [Event], play: Event, later: 
 
   had_no_session = history.sessions.is_empty()
   history.add(play)
-  for event in later {
-    invariant not history.sessions.is_empty()
-    invariant every session in history.sessions { play.at_ms <= session.first_ms }
-
-    history.add(event)
-  }
+  for event in later { history.add(event) }
 
   had_no_session and history.sessions.all(session => play.at_ms <= session.first_ms)
 }
