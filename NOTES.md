@@ -1,9 +1,7 @@
 # Notes
 
 ## Open questions
-- **Should an unknown event give way to a known one with its number but a later time?** Here the
-  earlier one is kept, as a heartbeat would be, so the known one is lost. It takes a player that gives
-  one number to two events. The known one could be kept whatever its time.
+None.
 
 ## Rules that must always hold
 1. A session's starting, playing, paused, seeking and stalled milliseconds add up exactly to its
@@ -13,12 +11,17 @@
 4. A session that falls silent is closed at its last event, and the silence counts as nothing.
 5. No player is counted as two viewers at the same moment.
 6. An event that was acknowledged isn't lost.
-7. Only staff can read the figures, and only engineers can read figures by device or one viewer's
-   sessions.
+7. Only staff can read the figures, and only engineers can read figures by device, the quality report
+   or one viewer's sessions.
 8. The work that one address's posts can cause is limited, whatever is in them.
 9. An event of an unknown type never costs a player its other events.
 10. Stored sessions follow today's rules.
 11. Time before a viewer presses play is never counted, once the player's first event has arrived.
+12. However a quality report's range is cut, nothing is lost or counted twice. The points' times, stall
+    counts and startup counts add up exactly to `overall`, and so do all the devices'. Over a range
+    that holds every event, they equal the totals.
+13. In every period of that report, the five states add up exactly to its length.
+14. Every bad point is in exactly one incident, no other point is in any, and no two incidents touch.
 
 ## Other rules
 - Silence is over 90 seconds between two events, or since the last one, by the events' own times.
@@ -34,9 +37,11 @@
   a stall, and a late heartbeat joins two sessions. `missing_events` counts the gaps in the numbers.
 - After a release that changes how events are read, stored sessions are rebuilt in the background.
   Until that's done, reports mix the old rules with the new.
-- If one number is given to two events, the earlier-dated one is kept, and a tie goes by their types,
-  with an unknown type last. `unknown_events` counts only those that are kept, and their names aren't
-  stored. If a player names two devices, the one that sorts first is kept.
+- If one number is given to two events, a known type is kept over an unknown one, whatever their
+  times. Otherwise the earlier-dated one is kept, and a tie goes by their types. A known event that an
+  earlier release dropped for an unknown one stays lost, unless it's sent again.
+- `unknown_events` counts only those that are kept, and their names aren't stored.
+- If a player names two devices, the one that sorts first is kept.
 - An open session is counted up to its last event, so the last 30 seconds of a live curve read low.
   `open_sessions` in the totals is the number who are watching now.
 - A player that's heard again after a silence begins a new session, in the state that it was in, and
@@ -52,12 +57,17 @@
 - `startups.wait_ms` covers the sessions that reached a first frame. `times.starting_ms` also has the
   waits that were abandoned or are still going on.
 - A viewer is counted from their session's first millisecond up to, but not at, its last.
-- A broadcast's times only set its curve's default range. Its totals cover all of its events.
+- A broadcast's times only set the default range of its curve and its quality report. Its totals cover
+  all of its events.
+- A range or a period runs up to, but not at, its end, so it doesn't hold an event that's dated `to`.
+  A fraction of a millisecond in `from` or `to` is dropped, and an empty option is one that's left out.
+- A stall counts in the period where it began, with its real outcome, and a startup in the one where
+  its session began, with its whole wait. The list of stalls goes by where they began too.
 - A batch is refused whole if an event is malformed, is numbered over 25,000 or is dated more than a
   day ahead, or if it's over 256 KiB. Unknown fields in it are ignored. A `type` is malformed if it
   isn't a string of valid Unicode.
 - Players may post from any site's page, up to 5,000 times a second from one address. A device's
-  name has up to 64 characters, and a curve up to 100,000 points.
+  name has up to 64 characters, a curve up to 100,000 points, and a quality report up to 10,000.
 - An address gets 429 for the rest of a quarter of a second once it has caused 125,000 units of work
   in it. A post costs 10 for each event in it, 2 for each of its player's sessions and 1 for each span
   of their timelines. If it brings a late event, add 1 for each event that the player has. Posts that
