@@ -34,13 +34,13 @@ pub fn PostedEvent.event(self) -> Event {
   Event { seq: @seq, at_ms: @at_ms, kind: Kind.from_name(@type_name) else :unknown }
 }
 
-// If a player gives one number to two events, the one that outranks the other is kept. That's the
-// earlier one, and not the first to arrive, so that the order of arrival can't matter.
+// If a player gives one number to two events, the one that outranks the other is kept. That never
+// goes by which was the first to arrive, so that the order of arrival can't matter.
 pub fn Event.outranks(self, other: Event) -> Bool {
-  // In a tie with an unknown type, the known one is kept.
-  claim if @at_ms == other.at_ms and (@kind is :unknown or other.kind is :unknown) {
-    result == (@kind is not :unknown)
-  }
+  // A known type is kept over an unknown one, whatever their times.
+  claim if @kind is not :unknown and other.kind is :unknown { result }
+  claim if @kind is :unknown and other.kind is not :unknown { not result }
 
+  if (@kind is :unknown) != (other.kind is :unknown) { return other.kind is :unknown }
   @at_ms < other.at_ms or (@at_ms == other.at_ms and Int(@kind) < Int(other.kind))
 }

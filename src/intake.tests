@@ -43,6 +43,15 @@ test "a number or a device that's given twice comes out the same either way" {
   expect player.device == "phone" and player.history == history_of([(5, :play)])
 }
 
+test "a known event is kept over an unknown one with its number, whatever their times" {
+  known = event_at(1, 5, :play)
+  unknown = event_at(1, each(4, 5, 6), :unknown)
+  alone = after_posts([("tv", [known])])
+  expect after_posts([("tv", [known]), ("tv", [unknown])]) == alone
+  expect after_posts([("tv", [unknown]), ("tv", [known])]) == alone
+  expect after_posts([("tv", [unknown, known])]) == alone
+}
+
 fn posted_in_batches(edit rng: random.Rng, events: [Event]) -> Player {
   var posts = List<(Device, List<Event>)>()
   for event in events {

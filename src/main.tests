@@ -158,7 +158,7 @@ const known_types: List<Text> = [
 ]
 
 // One player sends heartbeats. The other sends unknown types in their place, and also gives some of
-// its other events' numbers and times to unknown types.
+// its other events' numbers to unknown types, dated earlier, the same or later.
 test "no unknown type costs a player anything, wherever it comes" (name: Text, seed: u64) {
   set_time_limit(120s)
   var rng = random.new(seed), names: List<Text> = [name, "", "unknown", "Play", "end ", "ä\"\n"]
@@ -171,7 +171,8 @@ test "no unknown type costs a player anything, wherever it comes" (name: Text, s
     is_unknown = not known_types.has(kind.name) or rng.below(4) == 0
     plain.push((seq, at_ms, if is_unknown { "heartbeat" } else { kind.name }))
     if not is_unknown { mixed.push((seq, at_ms, kind.name)) }
-    if is_unknown or rng.below(3) == 0 { mixed.push((seq, at_ms, names[rng.below(names.size)])) }
+    sent_ms = if is_unknown { at_ms } else { at_ms + 500 * (rng.below(3) - 1) }
+    if is_unknown or rng.below(3) == 0 { mixed.push((seq, sent_ms, names[rng.below(names.size)])) }
   }
 
   rng.shuffle(edit mixed)

@@ -68,7 +68,7 @@ fn preloaded_at(heard: [Heard]) -> Int? {
 
 fn one_for_each_number(posted: [Event]) -> List<Event> {
   var events =
-    posted.sorted_by(event => (event.seq, event.at_ms, event.kind == :unknown, Int(event.kind)))
+    posted.sorted_by(event => (event.seq, event.kind == :unknown, event.at_ms, Int(event.kind)))
   events.dedup_by(event => event.seq)
   events
 }

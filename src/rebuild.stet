@@ -5,7 +5,7 @@ import ./intake
 import ./replay { stays_up_to_date }
 import ./state { database, Rebuild, State }
 
-// Raise this whenever the same events would give a player a different row. A test checks that.
+// Raise this whenever the same stored events would give a player another row. A test checks that.
 const rules_version = 4
 
 // Posts wait for a round, so it ends at whichever of these it reaches first.
