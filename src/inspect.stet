@@ -66,8 +66,17 @@ type PageSize = Int where 1 <= it <= 500
 data StallFilter is http.Query {
   outcome: Outcome?,
   device: Text?,
+  from: Moment?,
+  to: Moment?,
   cursor: Text = "",
   limit: PageSize = 100,
+}
+
+// A stall is in the range if it began there, however long it went on.
+fn StallFilter.is_in_range(self, stall: Stall) -> Bool {
+  is_early = @from is some(from) and stall.at.ms() < from.ms()
+  is_late = @to is some(to) and stall.at.ms() >= to.ms()
+  not is_early and not is_late
 }
 
 data StalledPlayer { id: Uuid, device: Text, stalls: List<Stall> }
@@ -83,11 +92,16 @@ fn list_stalls(
   now = Clock.now()
   database.read(request, state => {
     if not state.broadcasts.has(broadcast) { fail error.not_found() }
+    if filter.from is some(from) and filter.to is some(to) and to.ms() <= from.ms() {
+      fail error.bad_request("to has to be after from")
+    }
+
     page = state.players.all()
       .under(broadcast)
       .page(filter.cursor, filter.limit, ((_, id), player) => {
         if filter.device is some(device) and device != player.device { return none }
-        found = stalls_with(filter.outcome, player.history, now)
+        var found = stalls_with(filter.outcome, player.history, now)
+        found.retain(stall => filter.is_in_range(stall))
         if found.is_empty() { return none }
         some(StalledPlayer { id, device: player.device, stalls: found })
       })

@@ -12,7 +12,7 @@ import ./examples { add_outdated_player, event_at, player_id, random_events }
 import ./history { History }
 import ./intake
 import ./model { ModelPlayer, model_player, model_totals }
-import ./stalls { Outcome }
+import ./stalls { Outcome, Stall }
 import ./state { Rebuild }
 
 with scenarios
@@ -839,6 +839,76 @@ test "no address gets more than its share of the store, whatever it has stored a
       expect flood.least_work(shape) > 0
       wait(1s)
       expect flood.post(shape, refused).status() == 200
+    }
+  })
+}
+
+fn moment(ms_after_nine: Int) -> Moment { Moment.from_ms(nine_oclock + ms_after_nine) }
+fn range(from_ms: Int, to_ms: Int) -> Text { "from={moment(from_ms)}&to={moment(to_ms)}" }
+
+// The gala is over, and lasted three minutes.
+fn with_short_gala(scene: fn()) {
+  with_past_gala(() => {
+    _ = editor().put("/broadcasts/gala", gala.replace("09:05", "09:03"))
+    scene()
+  })
+}
+
+// The first viewer sits out a stall, the second leaves in one, and the third buffers after a seek.
+fn post_a_rough_night() {
+  post_all_but_the_seek()
+  post_the_seek()
+}
+
+fn post_the_seek() { _ = post(3, "tv", [(3, 130_000, "seek")]) }
+
+fn post_all_but_the_seek() {
+  _ = post_in_order(1, [
+    (0, "play"),
+    (1000, "buffer_ready"),
+    (50_000, "buffer_empty"),
+    (70_000, "buffer_ready"),
+    (120_000, "heartbeat"),
+    (180_000, "end"),
+  ])
+
+  _ = post(2, "android", [
+    (1, 58_000, "play"),
+    (2, 62_000, "buffer_ready"),
+    (3, 90_000, "buffer_empty"),
+    (4, 130_000, "end"),
+  ])
+
+  _ = post(3, "tv", [
+    (1, 120_000, "play"),
+    (2, 122_000, "buffer_ready"),
+    (4, 131_000, "buffer_ready"),
+    (5, 132_000, "buffer_empty"),
+    (6, 135_000, "buffer_ready"),
+    (7, 150_000, "end"),
+  ])
+}
+
+// Each listed player's stalls.
+fn listed_stalls(query: Str) -> List<List<Stall>> {
+  reply = gala_report("stalls?{query}")
+  List.filled_by(reply.int_at("players.size"), index => {
+    json.decode<List<Stall>>(reply.json_at("players.{index}.stalls"))
+  })
+}
+
+test "a range keeps the stalls that began in it, whole" {
+  with_short_gala(() => {
+    post_a_rough_night()
+    first = Stall { at: moment(50_000), ms: 20_000, outcome: :stayed }
+    second = Stall { at: moment(90_000), ms: 40_000, outcome: :left }
+    expect listed_stalls(range(50_000, 90_000)) == [[first]]
+    expect listed_stalls("to={moment(60_000)}") == [[first]]
+    expect listed_stalls("from={moment(90_000)}") == [[second]]
+    expect listed_stalls(range(50_001, 90_000)).is_empty()
+    expect listed_stalls("{range(0, 90_001)}&outcome=left") == [[second]]
+    for to_ms in [50_000, 49_999] {
+      expect gala_report("stalls?{range(50_000, to_ms)}").status() == 400
     }
   })
 }
