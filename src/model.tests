@@ -2,6 +2,7 @@
 // state, and answers each question by looking back over the events.
 import json { Json }
 import ./event { Event, Kind }
+import ./figures { StallFigures, StartupFigures }
 import ./playback { Activity }
 import ./session { Times }
 import ./stalls { Stall }
@@ -197,4 +198,74 @@ pub fn model_totals(players: [ModelPlayer], now_ms: Int) -> ModelTotals {
     missing_events: players.sum(player => player.missing_events),
     unknown_events: players.sum(player => player.unknown_events),
   }
+}
+
+pub data ModelFigures {
+  length_ms: Int,
+  times: Times,
+  stall_ppm: Int?,
+  stalls: StallFigures,
+  stalled_players: Int,
+  startups: StartupFigures,
+}
+
+pub ModelFigures is Json { writes_null = true }
+
+fn ModelSession.ms_during(self, wanted: Activity, from_ms: Int, to_ms: Int) -> Int {
+  var at_ms = @first_ms, total = 0
+  for (activity, ms) in @moments {
+    if activity == wanted {
+      total += max(min(at_ms + ms, to_ms) - max(at_ms, from_ms), 0)
+    }
+
+    at_ms += ms
+  }
+
+  total
+}
+
+pub fn model_figures(
+  players: [ModelPlayer],
+  from_ms: Int,
+  to_ms: Int,
+  now_ms: Int,
+) -> ModelFigures {
+  sessions = players.flat_map(player => player.sessions)
+  times = Times {
+    starting_ms: sessions.sum(each => each.ms_during(:starting, from_ms, to_ms)),
+    playing_ms: sessions.sum(each => each.ms_during(:playing, from_ms, to_ms)),
+    paused_ms: sessions.sum(each => each.ms_during(:paused, from_ms, to_ms)),
+    seeking_ms: sessions.sum(each => each.ms_during(:seeking, from_ms, to_ms)),
+    stalled_ms: sessions.sum(each => each.ms_during(:stalled, from_ms, to_ms)),
+  }
+
+  watched_ms = times.playing_ms + times.stalled_ms
+  begun = players
+    .flat_map(player => player.stalls(now_ms))
+    .filter(stall => from_ms <= stall.at.ms() < to_ms)
+  starts = sessions.filter(each => each.needs_first_frame and from_ms <= each.first_ms < to_ms)
+  waits = starts.filter(each => each.got_first_frame()).map(each => each.ms_in(:starting))
+  ModelFigures {
+    length_ms: sessions.sum(each => max(min(each.last_ms, to_ms) - max(each.first_ms, from_ms), 0)),
+    times,
+    stall_ppm: if watched_ms == 0 { none } else { times.stalled_ms * 1_000_000 / watched_ms },
+    stalls: StallFigures {
+      count: begun.size,
+      ended_in_leaving: begun.count(stall => stall.outcome == :left),
+    },
+    stalled_players: players.count(player => {
+      player.sessions.any(each => each.ms_during(:stalled, from_ms, to_ms) > 0)
+        or player.stalls(now_ms).any(stall => from_ms <= stall.at.ms() < to_ms)
+    }),
+    startups: StartupFigures {
+      count: waits.size,
+      abandoned: starts.count(each => not each.got_first_frame() and not each.is_open(now_ms)),
+      median_wait_ms: least_that_covers(waits, 50),
+      p95_wait_ms: least_that_covers(waits, 95),
+    },
+  }
+}
+
+fn least_that_covers(waits: [Int], percent: Int) -> Int? {
+  waits.filter(wait => 100 * waits.count(each => each <= wait) >= percent * waits.size).min()
 }

@@ -1,0 +1,140 @@
+// Works out the quality figures for each of some periods.
+import json { Json }
+import ./periods { Periods, TimeSpent }
+import ./playback { Activity }
+import ./session { Times }
+import ./stalls { Stall }
+import ./viewing { Start, Viewing }
+
+pub data StallFigures { count: Int = 0, ended_in_leaving: Int = 0 }
+
+pub data StartupFigures { count: Int, abandoned: Int, median_wait_ms: Int?, p95_wait_ms: Int? }
+pub StartupFigures is Json { writes_null = true }
+
+pub type Figures {
+  pub readonly length_ms: Int,
+  pub readonly times: Times,
+  pub readonly stall_ppm: Int?,
+  pub readonly stalls: StallFigures,
+  pub readonly stalled_players: Int,
+  pub readonly startups: StartupFigures,
+}
+
+pub Figures is Json { writes_null = true }
+
+// What began in one period.
+data Counts { stalls: StallFigures = StallFigures {}, waits_ms: List<Int> = [], abandoned: Int = 0 }
+
+// Takes players one at a time, so that a report never holds all their sessions.
+pub type Tally {
+  pub readonly periods: Periods,
+  times: List<TimeSpent>,  // for each activity
+  counts: List<Counts>,    // for each period
+  // How many more players were stalled in each period than in the one before.
+  stalled_changes: List<Int>,
+}
+
+pub fn Tally.new(periods: Periods) -> Tally {
+  Tally {
+    periods,
+    times: List.filled(Activity.all.size, TimeSpent(periods)),
+    counts: List.filled(periods.count(), Counts {}),
+    stalled_changes: List.filled(periods.count(), 0),
+  }
+}
+
+pub fn Tally.add(edit self, viewing: Viewing) {
+  for stretch in viewing.stretches {
+    @times[Int(stretch.activity)].add(@periods, stretch.from_ms, stretch.to_ms)
+  }
+
+  count_stalls(edit @counts, @periods, viewing.stalls)
+  count_starts(edit @counts, @periods, viewing.starts)
+  count_stalled_player(edit @stalled_changes, @periods, viewing.stalls)
+}
+
+fn count_stalls(edit counts: List<Counts>, periods: Periods, stalls: [Stall]) {
+  for stall in stalls {
+    index = periods.index_of(stall.at.ms()) else continue
+    counts[index].stalls.count += 1
+    if stall.outcome is :left { counts[index].stalls.ended_in_leaving += 1 }
+  }
+}
+
+fn count_starts(edit counts: List<Counts>, periods: Periods, starts: [Start]) {
+  for start in starts {
+    index = periods.index_of(start.at_ms) else continue
+    match start.wait_ms {
+      some(wait_ms) => counts[index].waits_ms.push(wait_ms)
+      none => counts[index].abandoned += 1
+    }
+  }
+}
+
+// Counts one player in each period that any of its stalls reach. They have to be in order of time.
+fn count_stalled_player(edit changes: List<Int>, periods: Periods, stalls: [Stall]) {
+  var counted_to_ms = periods.from_ms()
+  for stall in stalls {
+    // A stall that took no time still counts where it began.
+    last_ms = stall.at.ms() + max(stall.ms - 1, 0)
+    if last_ms < counted_to_ms { continue }
+    first = periods.index_of(max(stall.at.ms(), counted_to_ms)) else return
+    changes[first] += 1
+
+    last = periods.index_of(last_ms) else return
+    if last + 1 < changes.size { changes[last + 1] -= 1 }
+    counted_to_ms = periods.edges[last + 1]
+  }
+}
+
+// Returns each period's figures, in order.
+pub fn Tally.figures(self) -> List<Figures> {
+  starting = @ms_by_period(:starting)
+  playing = @ms_by_period(:playing)
+  paused = @ms_by_period(:paused)
+  seeking = @ms_by_period(:seeking)
+  stalled = @ms_by_period(:stalled)
+
+  var figures = List<Figures>(), stalled_players = 0
+  for index, counts in @counts {
+    times = Times {
+      starting_ms: starting[index],
+      playing_ms: playing[index],
+      paused_ms: paused[index],
+      seeking_ms: seeking[index],
+      stalled_ms: stalled[index],
+    }
+
+    stalled_players += @stalled_changes[index]
+    figures.push(Figures.of(times, counts, stalled_players))
+  }
+
+  figures
+}
+
+fn Tally.ms_by_period(self, activity: Activity) -> List<Int> {
+  @times[Int(activity)].ms_by_period(@periods)
+}
+
+fn Figures.of(times: Times, counts: Counts, stalled_players: Int) -> Figures {
+  Times { starting_ms, playing_ms, paused_ms, seeking_ms, stalled_ms } = times
+  waits_ms = counts.waits_ms.sorted()
+  Figures {
+    length_ms: starting_ms + playing_ms + paused_ms + seeking_ms + stalled_ms,
+    times,
+    stall_ppm: stalled_ms.mul_div(1_000_000, playing_ms + stalled_ms, :floor),
+    stalls: counts.stalls,
+    stalled_players,
+    startups: StartupFigures {
+      count: waits_ms.size,
+      abandoned: counts.abandoned,
+      median_wait_ms: percentile(waits_ms, 50),
+      p95_wait_ms: percentile(waits_ms, 95),
+    },
+  }
+}
+
+fn percentile(ascending: [Int], percent: Int) -> Int? {
+  if ascending.is_empty() { return none }
+  ascending[(ascending.size * percent).ceil_div(100) - 1]
+}
