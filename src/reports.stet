@@ -4,9 +4,13 @@ import json { Json }
 import server/http { Request }
 import server/verbs { Verbs }
 import ./audience { Audience, Peak, Point, Stay, add_stays }
+import ./figures { Figures }
+import ./periods { Periods }
 import ./staff { Engineer, Staff }
-import ./state { database, BroadcastId }
+import ./state { database, Broadcast, BroadcastId }
+import ./survey { DeviceFigures, Survey }
 import ./totals { Totals }
+import ./viewing { Viewing }
 
 pub fn add_routes(edit router: http.Router<Text>) {
   // Each of these reads a row for every player, and each player may have named another device.
@@ -14,6 +18,7 @@ pub fn add_routes(edit router: http.Router<Text>) {
     group.read("GET /broadcasts/:broadcast/totals", show_totals)
     group.read("GET /broadcasts/:broadcast/devices", list_devices)
     group.read("GET /broadcasts/:broadcast/audience", show_audience)
+    group.read("GET /broadcasts/:broadcast/quality", show_quality)
   })
 }
 
@@ -55,27 +60,74 @@ fn list_devices(
   })
 }
 
-const max_points = 100_000
+const max_curve_points = 100_000
+const max_quality_points = 10_000
 
 type StepSeconds = Int where 1 <= it <= 86_400
 data CurveWanted is http.Query { from: Moment?, to: Moment?, step_seconds: StepSeconds = 60 }
+data CurveRange { from_ms: Int, to_ms: Int, step_ms: Int }
+
+fn CurveWanted.range(self, listing: Broadcast, max_points: Int) -> CurveRange {
+  from_ms = (@from else listing.starts_at).ms()
+  to_ms = (@to else listing.ends_at).ms()
+  step_ms = @step_seconds * 1000
+  if to_ms <= from_ms { fail error.bad_request("to has to be after from") }
+  if to_ms - from_ms > step_ms * max_points {
+    fail error.bad_request("That's over {max_points} points.", code: "too_many_points")
+  }
+
+  CurveRange { from_ms, to_ms, step_ms }
+}
+
 data Curve is Json { peak: Peak, points: List<Point> }
 
 fn show_audience(_: Staff, request: Request, broadcast: BroadcastId, wanted: CurveWanted) -> Curve {
   database.read(request, state => {
     listing = error.found(state.broadcasts.get(broadcast))
-    from_ms = (wanted.from else listing.starts_at).ms()
-    to_ms = (wanted.to else listing.ends_at).ms()
-    step_ms = wanted.step_seconds * 1000
-    if to_ms <= from_ms { fail error.bad_request("to has to be after from") }
-    if to_ms - from_ms > step_ms * max_points {
-      fail error.bad_request("That's over {max_points} points.", code: "too_many_points")
-    }
+    CurveRange { from_ms, to_ms, step_ms } = wanted.range(listing, max_curve_points)
 
     var stays = List<Stay>()
     for row in state.players.all().under(broadcast) { add_stays(edit stays, row.value().history) }
 
     viewers = Audience.of(stays)
     Curve { peak: viewers.peak(from_ms, to_ms), points: viewers.curve(from_ms, to_ms, step_ms) }
+  })
+}
+
+data QualityWanted is http.Query { device: Text?, limit: DeviceLimit = 100 }
+
+data Quality is Json {
+  overall: Figures,
+  points: List<survey.Point>,
+  device_count: Int,
+  devices: List<DeviceFigures>,
+}
+
+fn show_quality(
+  _: Engineer,
+  request: Request,
+  broadcast: BroadcastId,
+  curve: CurveWanted,
+  wanted: QualityWanted,
+) -> Quality {
+  now = Clock.now()
+  database.read(request, state => {
+    listing = error.found(state.broadcasts.get(broadcast))
+    CurveRange { from_ms, to_ms, step_ms } = curve.range(listing, max_quality_points)
+
+    var found = Survey(Periods.steps(from_ms, to_ms, step_ms))
+    for row in state.players.all().under(broadcast) {
+      player = row.value()
+      if wanted.device is some(device) and device != player.device { continue }
+      found.add(player.device, Viewing.of(player.history, now))
+    }
+
+    devices = found.devices()
+    Quality {
+      overall: found.overall(),
+      points: found.points(),
+      device_count: devices.size,
+      devices: devices.first_items(wanted.limit),
+    }
   })
 }
