@@ -20,6 +20,7 @@ pub fn Periods.steps(from_ms: Int, to_ms: Int, step_ms: Int) -> Periods {
 pub fn Periods.count(self) -> Int { @edges.size - 1 }
 pub fn Periods.from_ms(self) -> Int { @edges[0] }
 pub fn Periods.to_ms(self) -> Int { @edges[@edges.size - 1] }
+pub fn Periods.length_ms(self, index: Int) -> Int { @edges[index + 1] - @edges[index] }
 
 // Returns none for a moment outside the range.
 pub fn Periods.index_of(self, at_ms: Int) -> Int? {
@@ -65,7 +66,7 @@ fn TimeSpent.note(edit self, periods: Periods, at_ms: Int, count: Int) {
 pub fn TimeSpent.ms_by_period(self, periods: Periods) -> List<Int> {
   var spent = List<Int>(), going_on = 0
   for index, change in @changes {
-    spent.push(going_on * (periods.edges[index + 1] - periods.edges[index]) + change.ms)
+    spent.push(going_on * periods.length_ms(index) + change.ms)
     going_on += change.count
   }
 
