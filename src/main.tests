@@ -950,7 +950,7 @@ fn expect_rough_night() {
     "2000 84000 4000 10000 106382 0 0 1 1 2000 2000",
   ]
 
-  expect report.int_at("device_count") == 2
+  expect report.int_at("device_count") == 2 and report.json_at("incidents") == "[]"
   expect column(report, "devices", "device") == ["android", "tv"]
   expect figure_rows(report, "devices") == [
     "4000 28000 0 40000 588235 1 1 1 1 4000 4000",
@@ -1012,6 +1012,7 @@ test "a stall that takes no time counts where it began, even if an unknown event
       == ["2000 59000 0 0 0 0 0 0 1 1000 1000", "5000 0 0 0 null 1 1 1 0 null null"]
     expect column(report, "points", "figures.length_ms") == ["61000", "5000", "0"]
     expect column(report, "points", "figures.startups.abandoned") == ["1", "0", "0"]
+    expect incident_rows("min_players=1").is_empty()
     expect gala_report("totals").int_at("unknown_events") == 0
   })
 }
@@ -1045,5 +1046,58 @@ test "the quality report is for engineers, and has at most 10,000 points" {
     for bad in ["from=soon", "step_seconds=0", "step_seconds=86401", "limit=0", "limit=10001"] {
       expect quality(bad).status() == 400
     }
+  })
+}
+
+// Each incident's range, `stall_ppm`, `stalled_players` and worst device.
+fn incident_rows(query: Str) -> List<Text> {
+  reply = quality(query)
+  List.filled_by(reply.int_at("incidents.size"), index => {
+    path = "incidents.{index}"
+    times = ["from", "to"].map(name => {
+      "{json.decode<Moment>(reply.json_at("{path}.{name}")).ms() - nine_oclock}"
+    })
+
+    rest = ["figures.stall_ppm", "figures.stalled_players", "worst_device"]
+    (times + rest.map(name => reply.text_at("{path}.{name}"))).join(" ")
+  })
+}
+
+test "an incident is a run of points that reach both thresholds" {
+  with_short_gala(() => {
+    post_a_rough_night()
+    expect incident_rows("min_players=1&threshold_ppm=169491") == ["0 120000 282485 2 android"]
+    for query in ["min_players=1&threshold_ppm=169492", "min_players=2"] {
+      expect incident_rows(query) == ["60000 120000 338983 2 android"]
+    }
+
+    expect incident_rows("device=tv&min_players=1") == ["0 120000 168067 1 tv"]
+    expect incident_rows("min_players=1&step_seconds=10&to={moment(95_000)}")
+      == ["50000 70000 714285 1 tv", "90000 95000 500000 1 android"]
+
+    for name in ["threshold_ppm", "min_players"] {
+      statuses = ["0", "1", "1000000", "1000001", "1.5"].map(n => quality("{name}={n}").status())
+      expect statuses == [400, 200, 200, 400, 400]
+    }
+  })
+}
+
+test "by default, an incident takes ten stalled players and a hundredth of the time" {
+  with_short_gala(() => {
+    // Ten players stall in each of the first two minutes, and nine in the third.
+    for player in 0..10 {
+      _ = post_in_order(player, [
+        (0, "play"),
+        (0, "buffer_ready"),
+        (1000, "buffer_empty"),
+        (1600, "buffer_ready"),
+        (61_000, "buffer_empty"),
+        (if player == 0 { 61_599 } else { 61_600 }, "buffer_ready"),
+        (121_000, if player == 0 { "heartbeat" } else { "buffer_empty" }),
+        (180_000, "end"),
+      ])
+    }
+
+    expect incident_rows("") == ["0 60000 10000 10 tv"]
   })
 }

@@ -3,6 +3,7 @@
 import json { Json }
 import ./event { Event, Kind }
 import ./figures { StallFigures, StartupFigures }
+import ./incidents { Thresholds }
 import ./playback { Activity }
 import ./session { Times }
 import ./stalls { Stall }
@@ -268,4 +269,66 @@ pub fn model_figures(
 
 fn least_that_covers(waits: [Int], percent: Int) -> Int? {
   waits.filter(wait => 100 * waits.count(each => each <= wait) >= percent * waits.size).min()
+}
+
+pub data ModelPoint { at: Moment, figures: ModelFigures }
+pub data ModelDevice { device: Text, figures: ModelFigures }
+pub data ModelIncident { from: Moment, to: Moment, figures: ModelFigures, worst_device: Text }
+
+pub data ModelQuality is Json {
+  overall: ModelFigures,
+  points: List<ModelPoint>,
+  device_count: Int,
+  devices: List<ModelDevice>,
+  incidents: List<ModelIncident>,
+}
+
+fn model_devices(
+  players: [ModelPlayer],
+  from_ms: Int,
+  to_ms: Int,
+  now_ms: Int,
+) -> List<ModelDevice> {
+  players
+    .group_by(each => copy each.device)
+    .map((device, group) => ModelDevice {
+      device,
+      figures: model_figures(group, from_ms, to_ms, now_ms),
+    })
+    .sorted_by(each => (-each.figures.times.stalled_ms, each.device[..]))
+}
+
+fn ModelFigures.is_bad(self, least: Thresholds) -> Bool {
+  @stall_ppm is some(ppm) and ppm >= least.stall_ppm and @stalled_players >= least.stalled_players
+}
+
+pub fn model_quality(
+  players: [ModelPlayer],
+  from_ms: Int,
+  to_ms: Int,
+  step_ms: Int,
+  least: Thresholds,
+  now_ms: Int,
+) -> ModelQuality {
+  points = List.filled_by((to_ms - from_ms).ceil_div(step_ms), index => {
+    at_ms = from_ms + index * step_ms
+    figures = model_figures(players, at_ms, min(at_ms + step_ms, to_ms), now_ms)
+    ModelPoint { at: Moment.from_ms(at_ms), figures }
+  })
+
+  var found = List<ModelIncident>()
+  for run in points.chunks_by(point => point.figures.is_bad(least)) {
+    if not run[0].figures.is_bad(least) { continue }
+    (first_ms, end_ms) = (run[0].at.ms(), min(run[0].at.ms() + run.size * step_ms, to_ms))
+    found.push(ModelIncident {
+      from: run[0].at,
+      to: Moment.from_ms(end_ms),
+      figures: model_figures(players, first_ms, end_ms, now_ms),
+      worst_device: model_devices(players, first_ms, end_ms, now_ms)[0].device,
+    })
+  }
+
+  devices = model_devices(players, from_ms, to_ms, now_ms)
+  overall = model_figures(players, from_ms, to_ms, now_ms)
+  ModelQuality { overall, points, device_count: devices.size, devices, incidents: found }
 }

@@ -4,13 +4,12 @@ import json { Json }
 import server/http { Request }
 import server/verbs { Verbs }
 import ./audience { Audience, Peak, Point, Stay, add_stays }
-import ./figures { Figures }
+import ./incidents { Threshold, Thresholds }
 import ./periods { Periods }
+import ./quality { Quality, Scope }
 import ./staff { Engineer, Staff }
 import ./state { database, Broadcast, BroadcastId }
-import ./survey { DeviceFigures, Survey }
 import ./totals { Totals }
-import ./viewing { Viewing }
 
 pub fn add_routes(edit router: http.Router<Text>) {
   // Each of these reads a row for every player, and each player may have named another device.
@@ -94,13 +93,11 @@ fn show_audience(_: Staff, request: Request, broadcast: BroadcastId, wanted: Cur
   })
 }
 
-data QualityWanted is http.Query { device: Text?, limit: DeviceLimit = 100 }
-
-data Quality is Json {
-  overall: Figures,
-  points: List<survey.Point>,
-  device_count: Int,
-  devices: List<DeviceFigures>,
+data QualityWanted is http.Query {
+  device: Text?,
+  limit: DeviceLimit = 100,
+  threshold_ppm: Threshold = 10_000,
+  min_players: Threshold = 10,
 }
 
 fn show_quality(
@@ -115,19 +112,10 @@ fn show_quality(
     listing = error.found(state.broadcasts.get(broadcast))
     CurveRange { from_ms, to_ms, step_ms } = curve.range(listing, max_quality_points)
 
-    var found = Survey(Periods.steps(from_ms, to_ms, step_ms))
-    for row in state.players.all().under(broadcast) {
-      player = row.value()
-      if wanted.device is some(device) and device != player.device { continue }
-      found.add(player.device, Viewing.of(player.history, now))
-    }
-
-    devices = found.devices()
-    Quality {
-      overall: found.overall(),
-      points: found.points(),
-      device_count: devices.size,
-      devices: devices.first_items(wanted.limit),
-    }
+    scope = Scope { broadcast, device: wanted.device, now }
+    least = Thresholds { stall_ppm: wanted.threshold_ppm, stalled_players: wanted.min_players }
+    var report = Quality.of(state, scope, Periods.steps(from_ms, to_ms, step_ms), least)
+    report.devices.truncate(wanted.limit)
+    report
   })
 }
