@@ -1,5 +1,5 @@
 #!/usr/bin/env python3
-"""Runs the built server through a shuffled night, a kill, its largest inputs and a flood."""
+"""Runs the built server through a shuffled night, a kill, its largest inputs, a flood and an outage."""
 import http.client
 import json
 import os
@@ -15,11 +15,13 @@ START_MS = 1_733_508_000_000  # 2024-12-06T18:00:00Z
 MAX_SEQ, MAX_BATCH = 25_000, 1000
 
 
-def send(method, path, body):
+def send(method, path, body, address=None):
     connection = http.client.HTTPConnection("127.0.0.1", PORT, timeout=60)
     headers = {"content-type": "application/json"}
     if method != "POST":
         headers["authorization"] = f"Bearer {TOKEN}"
+    if address:
+        headers["x-forwarded-for"] = address
     connection.request(method, path, body and json.dumps(body), headers)
     reply = connection.getresponse()
     text = reply.read()
@@ -27,15 +29,16 @@ def send(method, path, body):
     return reply.status, text
 
 
-def call(method, path, body=None, status=200):
-    got, text = send(method, path, body)
+def call(method, path, body=None, status=200, address=None):
+    got, text = send(method, path, body, address)
     assert got == status, (method, path, got, text[:300])
     return json.loads(text)
 
 
-def start():
+def start(**settings):
     server = subprocess.Popen([os.environ["PROGRAM"]], env={
         **os.environ,
+        **settings,
         "DATA": "data",
         "EDITOR_TOKENS": "aino:editor-token-for-this-script",
         "ENGINEER_TOKENS": f"eero:{TOKEN}",
@@ -59,14 +62,14 @@ def numbered(events):
     return [{"seq": i + 1, "at_ms": START_MS + ms, "type": kind} for i, (ms, kind) in enumerate(events)]
 
 
-def post(broadcast, player, device, events, status=200):
+def post(broadcast, player, device, events, status=200, address=None):
     path = f"/broadcasts/{broadcast}/players/{uuid.UUID(int=player)}/events"
-    return call("POST", path, {"device": device, "events": events}, status)
+    return call("POST", path, {"device": device, "events": events}, status, address)
 
 
 def reports(broadcast):
     return {name: call("GET", f"/broadcasts/{broadcast}/{name}")
-            for name in ["totals", "devices", "audience", "stalls?limit=500"]}
+            for name in ["totals", "devices", "audience", "stalls?limit=500", "quality"]}
 
 
 def post_a_night(players):
@@ -96,6 +99,7 @@ def check_the_night(players):
     assert totals["startups"]["wait_ms"] == 700 * players, totals
     assert totals["stalls"]["ended_in_leaving"] == players // 4, totals
     assert ordered["audience"]["peak"]["viewers"] == players
+    assert ordered["quality"]["overall"]["times"] == totals["times"]
 
 
 def check_the_limits():
@@ -118,6 +122,11 @@ def check_the_limits():
         assert len(call("GET", f"/broadcasts/limits/players/{uuid.UUID(int=player)}")["sessions"]) == count
     curve = call("GET", "/broadcasts/limits/audience?step_seconds=1&to=2024-12-07T21:46:40Z")
     assert len(curve["points"]) == 100_000
+    # The longest range there can be: 10,000 days.
+    quality = call("GET", "/broadcasts/limits/quality?step_seconds=86400&to=2052-04-23T18:00:00Z&min_players=1")
+    assert len(quality["points"]) == 10_000 and len(quality["incidents"]) == 1
+    assert quality["overall"]["times"] == limits["totals"]["times"]
+    assert quality["overall"]["startups"]["abandoned"] == MAX_SEQ
 
 
 def check_a_flood():
@@ -134,6 +143,40 @@ def check_a_flood():
     assert set(statuses) <= {200, 429}, statuses
 
 
+def post_two_hours(player):
+    """Everyone has a few short stalls, and one device in five is out from 19:00 to 19:03."""
+    events = [(0, "play"), (500 + player % 1000, "buffer_ready"), (7_200_000, "end")]
+    events += [(ms, "heartbeat") for ms in range(90_000, 7_200_000, 90_000)]
+    for ms in range(10_000 + player * 30, 3_000_000, 600_000):
+        events += [(ms, "buffer_empty"), (ms + 1500, "buffer_ready")]
+    if player % 5 == 3:
+        events += [(3_600_000, "buffer_empty"), (3_780_000, "buffer_ready")]
+    address = f"198.18.{player // 256}.{player % 256}"
+    post("outage", player, f"device-{player % 5}", numbered(sorted(events)), address=address)
+
+
+def check_an_outage(players):
+    register("outage")
+    with ThreadPoolExecutor(16) as pool:
+        list(pool.map(post_two_hours, range(players)))
+
+    # The best of three, since other work may share the machine.
+    seconds = []
+    for _ in range(3):
+        began = time.monotonic()
+        report = call("GET", "/broadcasts/outage/quality?step_seconds=1&to=2024-12-06T20:00:00Z")
+        seconds.append(time.monotonic() - began)
+    assert min(seconds) < 1, seconds
+
+    assert len(report["points"]) == 7200
+    assert all(point["figures"]["length_ms"] == 1000 * players for point in report["points"])
+    [incident] = report["incidents"]
+    assert (incident["from"], incident["to"]) == ("2024-12-06T19:00:00.000Z", "2024-12-06T19:03:00.000Z")
+    assert incident["worst_device"] == "device-3"
+    assert incident["figures"]["stalled_players"] == players // 5
+    assert incident["figures"]["stall_ppm"] == 200_000
+
+
 server = start()
 try:
     register("ordered")
@@ -145,6 +188,10 @@ try:
     check_the_night(400)
     check_the_limits()
     check_a_flood()
+    server.kill()
+    server.wait()
+    server = start(STET_BEHIND_PROXY="http")  # so that each player can have its own address
+    check_an_outage(20_000)
 finally:
     server.kill()
     server.wait()
