@@ -6,7 +6,7 @@ import ./model { ModelPlayer, model_figures, model_player }
 import ./state { State }
 
 fn figures_of(edges: [Int], events: [(UnixMs, Kind)], now_ms: Int = 900_000) -> List<Figures> {
-  var tally = Tally(Periods { edges })
+  var tally = Tally(Periods(edges, step_ms: 1000))
   tally.add(Viewing.of(history_of(events), Moment.from_ms(now_ms)))
   tally.figures()
 }
@@ -66,7 +66,7 @@ test "each period's figures agree with a plain model" (seed: u64) {
   }
 
   edges = awkward_edges(edit rng, models)
-  var tally = Tally(Periods { edges })
+  var tally = Tally(Periods(edges, step_ms: 1000))
   for viewing in viewings { tally.add(viewing) }
   expected =
     List.filled_by(edges.size - 1, i => model_figures(models, edges[i], edges[i + 1], now_ms))

@@ -41,7 +41,7 @@ pub fn Inquiry.new(runs: [Run], steps: Periods, devices: [Text]) -> Inquiry {
 
   var edges = List<Int>()
   for run in runs { edges += [steps.edges[run.first], steps.edges[run.end]] }
-  periods = Periods { edges }
+  periods = Periods(edges, steps.step_ms)
   Inquiry { tally: Tally(periods), by_device: DeviceStalls(periods, devices) }
 }
 

@@ -1,7 +1,23 @@
 // Cuts a range of time into periods, and shares stretches of time out among them.
 
 // Each period runs from one edge up to, but not at, the next.
-pub data Periods { edges: List<Int> } where edges.size >= 2 and edges.is_sorted()
+pub type Periods {
+  pub readonly edges: List<Int>,
+  pub readonly step_ms: Int,
+  index_at_step: List<Int>,  // the period that each step begins in, which saves a search
+}
+
+// Any step gives the same periods. Finding one is quickest if they all begin on a step.
+pub fn Periods.new(take edges: List<Int>, step_ms: Int) -> Periods {
+  require edges.size >= 2 and edges.is_sorted() and step_ms > 0
+
+  step_count = (edges[edges.size - 1] - edges[0]).ceil_div(step_ms)
+  index_at_step = List.filled_by(step_count, step => {
+    edges.partition_point(edge => edge <= edges[0] + step * step_ms) - 1
+  })
+
+  Periods { edges, step_ms, index_at_step }
+}
 
 // The last step stops at `to_ms`, so it may be shorter than the others.
 pub fn Periods.steps(from_ms: Int, to_ms: Int, step_ms: Int) -> Periods {
@@ -14,7 +30,7 @@ pub fn Periods.steps(from_ms: Int, to_ms: Int, step_ms: Int) -> Periods {
   }
 
   edges.push(to_ms)
-  Periods { edges }
+  Periods(edges, step_ms)
 }
 
 pub fn Periods.count(self) -> Int { @edges.size - 1 }
@@ -25,7 +41,9 @@ pub fn Periods.length_ms(self, index: Int) -> Int { @edges[index + 1] - @edges[i
 // Returns none for a moment outside the range.
 pub fn Periods.index_of(self, at_ms: Int) -> Int? {
   if at_ms < @from_ms() or at_ms >= @to_ms() { return none }
-  @edges.partition_point(edge => edge <= at_ms) - 1
+  var index = @index_at_step[(at_ms - @from_ms()) / @step_ms]
+  while @edges[index + 1] <= at_ms { index += 1 }
+  index
 }
 
 // How the number of stretches that are going on changes during one period, and how much time that

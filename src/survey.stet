@@ -9,7 +9,7 @@ pub data DeviceFigures { device: Text, figures: Figures }
 pub type Survey { whole: Tally, by_step: Tally, by_device: Map<Text, Tally> = Map() }
 
 pub fn Survey.new(steps: Periods) -> Survey {
-  range = Periods { edges: [steps.from_ms(), steps.to_ms()] }
+  range = Periods([steps.from_ms(), steps.to_ms()], step_ms: steps.to_ms() - steps.from_ms())
   Survey { whole: Tally(range), by_step: Tally(steps) }
 }
 
