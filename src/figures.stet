@@ -48,9 +48,14 @@ pub fn Tally.add(edit self, viewing: Viewing) {
     @times[Int(stretch.activity)].add(@periods, stretch.from_ms, stretch.to_ms)
   }
 
-  count_stalls(edit @counts, @periods, viewing.stalls)
-  count_starts(edit @counts, @periods, viewing.starts)
-  count_stalled_player(edit @stalled_changes, @periods, viewing.stalls)
+  @add_waits(viewing.stalls, viewing.starts)
+}
+
+// Counts one player's stalls and startups, and none of its time.
+pub fn Tally.add_waits(edit self, stalls: [Stall], starts: [Start]) {
+  count_stalls(edit @counts, @periods, stalls)
+  count_starts(edit @counts, @periods, starts)
+  count_stalled_player(edit @stalled_changes, @periods, stalls)
 }
 
 fn count_stalls(edit counts: List<Counts>, periods: Periods, stalls: [Stall]) {
@@ -106,7 +111,7 @@ pub fn Tally.figures(self) -> List<Figures> {
     }
 
     stalled_players += @stalled_changes[index]
-    figures.push(Figures.of(times, counts, stalled_players))
+    figures.push(Figures.of(times, counts.stalls, stalled_players, counts.startups()))
   }
 
   figures
@@ -116,21 +121,34 @@ fn Tally.ms_by_period(self, activity: Activity) -> List<Int> {
   @times[Int(activity)].ms_by_period(@periods)
 }
 
-fn Figures.of(times: Times, counts: Counts, stalled_players: Int) -> Figures {
+fn Figures.of(
+  times: Times,
+  stalls: StallFigures,
+  stalled_players: Int,
+  startups: StartupFigures,
+) -> Figures {
   Times { starting_ms, playing_ms, paused_ms, seeking_ms, stalled_ms } = times
-  waits_ms = counts.waits_ms.sorted()
   Figures {
     length_ms: starting_ms + playing_ms + paused_ms + seeking_ms + stalled_ms,
     times,
     stall_ppm: stalled_ms.mul_div(1_000_000, playing_ms + stalled_ms, :floor),
-    stalls: counts.stalls,
+    stalls,
     stalled_players,
-    startups: StartupFigures {
-      count: waits_ms.size,
-      abandoned: counts.abandoned,
-      median_wait_ms: percentile(waits_ms, 50),
-      p95_wait_ms: percentile(waits_ms, 95),
-    },
+    startups,
+  }
+}
+
+pub fn Figures.with_times(self, times: Times) -> Figures {
+  Figures.of(times, @stalls, @stalled_players, @startups)
+}
+
+fn Counts.startups(self) -> StartupFigures {
+  ascending = @waits_ms.sorted()
+  StartupFigures {
+    count: ascending.size,
+    abandoned: @abandoned,
+    median_wait_ms: percentile(ascending, 50),
+    p95_wait_ms: percentile(ascending, 95),
   }
 }
 

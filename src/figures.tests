@@ -37,7 +37,7 @@ test "a startup isn't abandoned while its session is open" {
 
 test "a million players can each stall for a day" {
   times = Times { playing_ms: 2_000_000 * 86_400_000, stalled_ms: 1_000_000 * 86_400_000 }
-  expect Figures.of(times, Counts {}, 1_000_000).stall_ppm == 333_333
+  expect figures_of([0, 10], [])[0].with_times(times).stall_ppm == 333_333
 }
 
 // These fall on the ends of sessions and stalls, and a millisecond to either side.

@@ -2,8 +2,10 @@
 import ./device_stalls { DeviceStalls }
 import ./figures { Figures, Tally }
 import ./periods { Periods }
+import ./session { Times }
+import ./stalls { Stall }
 import ./survey { Point }
-import ./viewing { Viewing }
+import ./viewing { Start }
 
 pub type Threshold = Int where 1 <= it <= 1_000_000
 pub data Thresholds { stall_ppm: Threshold, stalled_players: Threshold }
@@ -14,9 +16,9 @@ fn is_bad(point: Point, least: Thresholds) -> Bool {
 }
 
 // The points from number `first` up to, but not including, number `end`.
-pub data Run { first: Int, end: Int }
+data Run { first: Int, end: Int }
 
-pub fn bad_runs(points: [Point], least: Thresholds) -> List<Run> {
+fn bad_runs(points: [Point], least: Thresholds) -> List<Run> {
   var runs = List<Run>()
   for index, point in points {
     if not is_bad(point, least) { continue }
@@ -32,32 +34,53 @@ pub fn bad_runs(points: [Point], least: Thresholds) -> List<Run> {
 
 pub data Incident { from: Moment, to: Moment, figures: Figures, worst_device: Text }
 
-// Different players and medians can't be added up from the points, so this takes the players again.
-// Its periods are the incidents and the gaps between them, in turn.
-pub type Inquiry { tally: Tally, by_device: DeviceStalls }
+// What an incident needs of each player, since the points can't be added up to give a median, a
+// count of different players or a device's share.
+pub data PlayerWaits { device: Text, stalls: List<Stall>, starts: List<Start> }
 
-pub fn Inquiry.new(runs: [Run], steps: Periods, devices: [Text]) -> Inquiry {
-  require not runs.is_empty()
+pub fn find_incidents(
+  steps: Periods,
+  points: [Point],
+  least: Thresholds,
+  players: [PlayerWaits],
+) -> List<Incident> {
+  runs = bad_runs(points, least)
+  if runs.is_empty() { return [] }
 
+  // The periods are the incidents and the gaps between them, in turn.
   var edges = List<Int>()
   for run in runs { edges += [steps.edges[run.first], steps.edges[run.end]] }
   periods = Periods(edges, steps.step_ms)
-  Inquiry { tally: Tally(periods), by_device: DeviceStalls(periods, devices) }
-}
+  figures = figures_of_waits(periods, players)
+  worst = worst_devices(periods, players)
 
-pub fn Inquiry.add(edit self, device: Str, viewing: Viewing) {
-  @tally.add(viewing)
-  @by_device.add(device, viewing.stalls)
-}
-
-pub fn Inquiry.incidents(self) -> List<Incident> {
-  edges = @tally.periods.edges
-  figures = @tally.figures()
-  worst = @by_device.worst_by_period()
-  List.filled_by(edges.size / 2, index => Incident {
-    from: Moment.from_ms(edges[2 * index]),
-    to: Moment.from_ms(edges[2 * index + 1]),
-    figures: figures[2 * index],
-    worst_device: worst[2 * index] else panic("a bad point has stall time"),
+  List.filled_by(runs.size, index => {
+    Run { first, end } = runs[index]
+    Incident {
+      from: Moment.from_ms(steps.edges[first]),
+      to: Moment.from_ms(steps.edges[end]),
+      figures: figures[2 * index].with_times(total_times(points[first..end])),
+      worst_device: worst[2 * index] else panic("a bad point has stall time"),
+    }
   })
+}
+
+fn figures_of_waits(periods: Periods, players: [PlayerWaits]) -> List<Figures> {
+  var tally = Tally(periods)
+  for player in players { tally.add_waits(player.stalls, player.starts) }
+  tally.figures()
+}
+
+fn worst_devices(periods: Periods, players: [PlayerWaits]) -> List<Text?> {
+  var names = Set<Text>()
+  for player in players { names.add(player.device) }
+  var by_device = DeviceStalls(periods, names.keys())
+  for player in players { by_device.add(player.device, player.stalls) }
+  by_device.worst_by_period()
+}
+
+fn total_times(points: [Point]) -> Times {
+  var times = Times {}
+  for point in points { times = times.plus(point.figures.times) }
+  times
 }

@@ -1,7 +1,7 @@
 // Makes the quality report from a broadcast's stored players.
 import json { Json }
 import ./figures { Figures }
-import ./incidents { Incident, Inquiry, Thresholds, bad_runs }
+import ./incidents { Incident, PlayerWaits, Thresholds, find_incidents }
 import ./periods { Periods }
 import ./state { State }
 import ./survey { DeviceFigures, Point, Survey }
@@ -19,26 +19,21 @@ pub data Quality is Json {
 }
 
 pub fn Quality.of(state: State, scope: Scope, steps: Periods, least: Thresholds) -> Quality {
-  var survey = Survey(steps)
-  each_player(state, scope, (device, viewing) => survey.add(device, viewing))
-  points = survey.points()
-  devices = survey.devices()
-
-  var incidents = List<Incident>()
-  runs = bad_runs(points, least)
-  if not runs.is_empty() {
-    var inquiry = Inquiry(runs, steps, devices.map(each => copy each.device))
-    each_player(state, scope, (device, viewing) => inquiry.add(device, viewing))
-    incidents = inquiry.incidents()
-  }
-
-  Quality { overall: survey.overall(), points, device_count: devices.size, devices, incidents }
-}
-
-fn each_player(state: State, scope: Scope, visit: fn(Str, Viewing)) {
+  var survey = Survey(steps), waits = List<PlayerWaits>()
   for row in state.players.all().under(scope.broadcast) {
     player = row.value()
     if scope.device is some(device) and device != player.device { continue }
-    visit(player.device, Viewing.of(player.history, scope.now))
+    viewing = Viewing.of(player.history, scope.now)
+    survey.add(player.device, viewing)
+    waits.push(PlayerWaits {
+      device: player.device,
+      stalls: viewing.stalls,
+      starts: viewing.starts,
+    })
   }
+
+  points = survey.points()
+  devices = survey.devices()
+  incidents = find_incidents(steps, points, least, waits)
+  Quality { overall: survey.overall(), points, device_count: devices.size, devices, incidents }
 }
