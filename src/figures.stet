@@ -19,6 +19,12 @@ pub type Figures {
   pub readonly stalled_players: Int,
   pub readonly startups: StartupFigures,
 }
+  claim @times.starting_ms
+      + @times.playing_ms
+      + @times.paused_ms
+      + @times.seeking_ms
+      + @times.stalled_ms
+    == @length_ms
 
 pub Figures is Json { writes_null = true }
 
@@ -33,6 +39,7 @@ pub type Tally {
   // How many more players were stalled in each period than in the one before.
   stalled_changes: List<Int>,
 }
+  claim @counts.size == @periods.edges.size - 1
 
 pub fn Tally.new(periods: Periods) -> Tally {
   Tally {

@@ -19,8 +19,12 @@ fn is_bad(point: Point, least: Thresholds) -> Bool {
 data Run { first: Int, end: Int }
 
 fn bad_runs(points: [Point], least: Thresholds) -> List<Run> {
+  claim are_bad_runs(result, points, points.size, least)
+
   var runs = List<Run>()
   for index, point in points {
+    invariant are_bad_runs(runs, points, index, least)
+
     if not is_bad(point, least) { continue }
     if edit runs.last() is some(run) and run.end == index {
       run.end += 1
@@ -30,6 +34,18 @@ fn bad_runs(points: [Point], least: Thresholds) -> List<Run> {
   }
 
   runs
+}
+
+// The runs are apart and in order, and cover just the bad ones of the first `count` points.
+spec fn are_bad_runs(runs: [Run], points: [Point], count: Int, least: Thresholds) -> Bool {
+  (every run in runs { 0 <= run.first < run.end <= count })
+    and (every j in 0..runs.size {
+      every i in 0..j { runs[i].end < runs[j].first }
+    })
+    and every index, point in points {
+      (any run in runs { run.first <= index < run.end })
+        == (index < count and reaches(point, least))
+    }
 }
 
 pub data Incident { from: Moment, to: Moment, figures: Figures, worst_device: Text }
@@ -44,6 +60,9 @@ pub fn find_incidents(
   least: Thresholds,
   players: [PlayerWaits],
 ) -> List<Incident> {
+  claim are_apart(result)
+  claim cover_the_bad_points(result, steps, points, least)
+
   runs = bad_runs(points, least)
   if runs.is_empty() { return [] }
 
@@ -83,4 +102,37 @@ fn total_times(points: [Point]) -> Times {
   var times = Times {}
   for point in points { times = times.plus(point.figures.times) }
   times
+}
+
+// The incidents are in order of time, and no two overlap or touch.
+pub spec fn are_apart(incidents: [Incident]) -> Bool {
+  (every incident in incidents { incident.from < incident.to }) and every j in 0..incidents.size {
+    every i in 0..j { incidents[i].to < incidents[j].from }
+  }
+}
+
+// The whole of each bad point is in an incident, and no part of any other point is.
+pub spec fn cover_the_bad_points(
+  incidents: [Incident],
+  steps: Periods,
+  points: [Point],
+  least: Thresholds,
+) -> Bool {
+  every index in 0..min(points.size, steps.edges.size - 1) {
+    if reaches(points[index], least) {
+      any each in incidents {
+        each.from.ms() <= steps.edges[index] and steps.edges[index + 1] <= each.to.ms()
+      }
+    } else {
+      every each in incidents {
+        each.to.ms() <= steps.edges[index] or steps.edges[index + 1] <= each.from.ms()
+      }
+    }
+  }
+}
+
+spec fn reaches(point: Point, least: Thresholds) -> Bool {
+  point.figures.stall_ppm is some(ppm)
+    and least.stall_ppm <= ppm
+    and least.stalled_players <= point.figures.stalled_players
 }

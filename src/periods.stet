@@ -6,10 +6,15 @@ pub type Periods {
   pub readonly step_ms: Int,
   index_at_step: List<Int>,  // the period that each step begins in, which saves a search
 }
+  claim @edges.size >= 2 and @step_ms > 0
+  claim every j in 0..@edges.size {
+    every i in 0..j { @edges[i] < @edges[j] }
+  }
 
 // Any step gives the same periods. Finding one is quickest if they all begin on a step.
 pub fn Periods.new(take edges: List<Int>, step_ms: Int) -> Periods {
-  require edges.size >= 2 and edges.is_sorted() and step_ms > 0
+  require edges.size >= 2 and step_ms > 0
+  require every i in 1..edges.size { edges[i - 1] < edges[i] }
 
   step_count = (edges[edges.size - 1] - edges[0]).ceil_div(step_ms)
   index_at_step = List.filled_by(step_count, step => {

@@ -1,7 +1,9 @@
 // Makes the quality report from a broadcast's stored players.
 import json { Json }
 import ./figures { Figures }
-import ./incidents { Incident, PlayerWaits, Thresholds, find_incidents }
+import ./incidents {
+  Incident, PlayerWaits, Thresholds, are_apart, cover_the_bad_points, find_incidents,
+}
 import ./periods { Periods }
 import ./state { State }
 import ./survey { DeviceFigures, Point, Survey }
@@ -19,6 +21,14 @@ pub data Quality is Json {
 }
 
 pub fn Quality.of(state: State, scope: Scope, steps: Periods, least: Thresholds) -> Quality {
+  // Every step has a point.
+  claim result.points.size == steps.edges.size - 1
+  claim every index, point in result.points { point.at.ms() == steps.edges[index] }
+
+  // Every bad point is in exactly one incident, no other point is in any, and no two touch.
+  claim are_apart(result.incidents)
+  claim cover_the_bad_points(result.incidents, steps, result.points, least)
+
   var survey = Survey(steps), waits = List<PlayerWaits>()
   for row in state.players.all().under(scope.broadcast) {
     player = row.value()
