@@ -4,7 +4,9 @@ import ./periods { Periods, TimeSpent }
 import ./playback { Activity }
 import ./session { Times }
 import ./stalls { Stall }
-import ./viewing { Start, Viewing }
+import ./viewing {
+  Measure, Start, Stretch, Viewing, parts_add_up, stalls_begun, starts_begun, time_in,
+}
 
 pub data StallFigures { count: Int = 0, ended_in_leaving: Int = 0 }
 
@@ -39,9 +41,12 @@ pub type Tally {
   // How many more players were stalled in each period than in the one before.
   stalled_changes: List<Int>,
 }
-  claim @counts.size == @periods.edges.size - 1
+  claim @counts.size == @periods.edges.size - 1 and @times.size == Activity.all.size
 
 pub fn Tally.new(periods: Periods) -> Tally {
+  claim result.periods == periods
+  claim every measure: Measure { result.total(measure) == 0 }
+
   Tally {
     periods,
     times: List.filled(Activity.all.size, TimeSpent(periods)),
@@ -51,10 +56,18 @@ pub fn Tally.new(periods: Periods) -> Tally {
 }
 
 pub fn Tally.add(edit self, viewing: Viewing) {
-  for stretch in viewing.stretches {
-    @times[Int(stretch.activity)].add(@periods, stretch.from_ms, stretch.to_ms)
+  claim @periods == old @periods
+  claim every measure: Measure { has_gained(old self, self, viewing, measure) }
+
+  // Together, the periods get just what falls in the range.
+  claim every measure: Measure {
+    @total(measure)
+      == (old self).total(measure) + viewing.amount(measure, @periods.from_ms(), @periods.to_ms())
+  } by {
+    gains_add_up(old self, self, viewing, measure, @counts.size)
   }
 
+  count_time(edit @times, @periods, viewing.stretches)
   @add_waits(viewing.stalls, viewing.starts)
 }
 
@@ -65,7 +78,33 @@ pub fn Tally.add_waits(edit self, stalls: [Stall], starts: [Start]) {
   count_stalled_player(edit @stalled_changes, @periods, stalls)
 }
 
+fn count_time(edit times: List<TimeSpent>, periods: Periods, stretches: [Stretch]) {
+  proved require times.size == Activity.all.size
+  claim times.size == old times.size
+  claim every activity: Activity {
+    every i in 0..periods.edges.size - 1 {
+      times[Int(activity)].ms_in(periods, i)
+        == (old times)[Int(activity)].ms_in(periods, i)
+          + time_in(stretches, activity, periods.edges[i], periods.edges[i + 1])
+    }
+  }
+
+  for stretch in stretches {
+    times[Int(stretch.activity)].add(periods, stretch.from_ms, stretch.to_ms)
+  }
+}
+
 fn count_stalls(edit counts: List<Counts>, periods: Periods, stalls: [Stall]) {
+  proved require counts.size == periods.edges.size - 1
+  claim counts.size == old counts.size
+  claim every measure: Measure {
+    every i in 0..counts.size {
+      counts[i].amount(measure)
+        == (old counts)[i].amount(measure)
+          + stalls_begun(stalls, measure, periods.edges[i], periods.edges[i + 1])
+    }
+  }
+
   for stall in stalls {
     index = periods.index_of(stall.at.ms()) else continue
     counts[index].stalls.count += 1
@@ -74,6 +113,16 @@ fn count_stalls(edit counts: List<Counts>, periods: Periods, stalls: [Stall]) {
 }
 
 fn count_starts(edit counts: List<Counts>, periods: Periods, starts: [Start]) {
+  proved require counts.size == periods.edges.size - 1
+  claim counts.size == old counts.size
+  claim every measure: Measure {
+    every i in 0..counts.size {
+      counts[i].amount(measure)
+        == (old counts)[i].amount(measure)
+          + starts_begun(starts, measure, periods.edges[i], periods.edges[i + 1])
+    }
+  }
+
   for start in starts {
     index = periods.index_of(start.at_ms) else continue
     match start.wait_ms {
@@ -101,6 +150,9 @@ fn count_stalled_player(edit changes: List<Int>, periods: Periods, stalls: [Stal
 
 // Returns each period's figures, in order.
 pub fn Tally.figures(self) -> List<Figures> {
+  claim result.size == @periods.edges.size - 1
+  claim every measure: Measure { result.sum(each => each.amount(measure)) == @total(measure) }
+
   starting = @ms_by_period(:starting)
   playing = @ms_by_period(:playing)
   paused = @ms_by_period(:paused)
@@ -109,6 +161,10 @@ pub fn Tally.figures(self) -> List<Figures> {
 
   var figures = List<Figures>(), stalled_players = 0
   for index, counts in @counts {
+    invariant every measure: Measure {
+      figures.sum(each => each.amount(measure)) == @total_before(measure, index)
+    }
+
     times = Times {
       starting_ms: starting[index],
       playing_ms: playing[index],
@@ -162,4 +218,62 @@ fn Counts.startups(self) -> StartupFigures {
 fn percentile(ascending: [Int], percent: Int) -> Int? {
   if ascending.is_empty() { return none }
   ascending[(ascending.size * percent).ceil_div(100) - 1]
+}
+
+pub spec fn Figures.amount(self, measure: Measure) -> Int {
+  match measure {
+    :time(:starting) => @times.starting_ms
+    :time(:playing) => @times.playing_ms
+    :time(:paused) => @times.paused_ms
+    :time(:seeking) => @times.seeking_ms
+    :time(:stalled) => @times.stalled_ms
+    :stalls => @stalls.count
+    :stalls_left => @stalls.ended_in_leaving
+    :startups => @startups.count
+    :abandoned => @startups.abandoned
+  }
+}
+
+spec fn Counts.amount(self, measure: Measure) -> Int {
+  match measure {
+    :time(_) => 0
+    :stalls => @stalls.count
+    :stalls_left => @stalls.ended_in_leaving
+    :startups => @waits_ms.size
+    :abandoned => @abandoned
+  }
+}
+
+spec fn Tally.amount(self, measure: Measure, index: Int) -> Int {
+  if measure is :time(activity) { return @times[Int(activity)].ms_in(@periods, index) }
+  counts = @counts.get(index) else return 0
+  counts.amount(measure)
+}
+
+pub spec fn Tally.total(self, measure: Measure) -> Int { @total_before(measure, @counts.size) }
+
+spec fn Tally.total_before(self, measure: Measure, end: Int) -> Int {
+  if end <= 0 { 0 } else { @total_before(measure, end - 1) + @amount(measure, end - 1) }
+}
+
+// Each period has got just what falls in it.
+spec fn has_gained(before: Tally, after: Tally, viewing: Viewing, measure: Measure) -> Bool {
+  edges = after.periods.edges
+  every i in 0..edges.size - 1 {
+    after.amount(measure, i)
+      == before.amount(measure, i) + viewing.amount(measure, edges[i], edges[i + 1])
+  }
+}
+
+proof fn gains_add_up(before: Tally, after: Tally, viewing: Viewing, measure: Measure, end: Int) {
+  require has_gained(before, after, viewing, measure), 1 <= end < after.periods.edges.size
+  claim after.total_before(measure, end)
+    == before.total_before(measure, end)
+      + viewing.amount(measure, after.periods.edges[0], after.periods.edges[end])
+
+  if end > 1 {
+    edges = after.periods.edges
+    gains_add_up(before, after, viewing, measure, end - 1)
+    parts_add_up(viewing, measure, edges[0], edges[end - 1], edges[end])
+  }
 }

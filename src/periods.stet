@@ -10,6 +10,9 @@ pub type Periods {
   claim every j in 0..@edges.size {
     every i in 0..j { @edges[i] < @edges[j] }
   }
+  claim every step, index in @index_at_step {
+    0 <= index < @edges.size and @edges[index] <= @edges[0] + step * @step_ms
+  }
 
 // Any step gives the same periods. Finding one is quickest if they all begin on a step.
 pub fn Periods.new(take edges: List<Int>, step_ms: Int) -> Periods {
@@ -45,6 +48,11 @@ pub fn Periods.length_ms(self, index: Int) -> Int { @edges[index + 1] - @edges[i
 
 // Returns none for a moment outside the range.
 pub fn Periods.index_of(self, at_ms: Int) -> Int? {
+  claim (result is not none) == (@edges[0] <= at_ms < @edges[@edges.size - 1])
+  claim if result is some(found) {
+    0 <= found < @edges.size - 1 and @edges[found] <= at_ms < @edges[found + 1]
+  }
+
   if at_ms < @from_ms() or at_ms >= @to_ms() { return none }
   var index = @index_at_step[(at_ms - @from_ms()) / @step_ms]
   while @edges[index + 1] <= at_ms { index += 1 }
@@ -73,25 +81,56 @@ pub fn Periods.change_at(self, at_ms: Int, count: Int) -> (Int, Change)? {
 pub type TimeSpent { changes: List<Change> }
 
 pub fn TimeSpent.new(periods: Periods) -> TimeSpent {
+  claim every i in 0..periods.edges.size - 1 { result.ms_in(periods, i) == 0 }
+
   TimeSpent { changes: List.filled(periods.count(), Change {}) }
 }
 
 pub fn TimeSpent.add(edit self, periods: Periods, from_ms: Int, to_ms: Int) {
+  claim every i in 0..periods.edges.size - 1 {
+    if from_ms <= to_ms {
+      @ms_in(periods, i)
+        == (old self).ms_in(periods, i)
+          + overlap_ms(from_ms, to_ms, periods.edges[i], periods.edges[i + 1])
+    }
+  }
+
   @note(periods, from_ms, 1)
   @note(periods, to_ms, -1)
 }
 
 fn TimeSpent.note(edit self, periods: Periods, at_ms: Int, count: Int) {
+  claim every i in 0..periods.edges.size - 1 {
+    @ms_in(periods, i)
+      == (old self).ms_in(periods, i)
+        + count * max(periods.edges[i + 1] - max(at_ms, periods.edges[i]), 0)
+  }
+
   (index, change) = periods.change_at(at_ms, count) else return
   @changes[index].add(change)
 }
 
 pub fn TimeSpent.ms_by_period(self, periods: Periods) -> List<Int> {
+  claim every i, ms in result { ms == @ms_in(periods, i) }
+
   var spent = List<Int>(), going_on = 0
   for index, change in @changes {
+    invariant going_on == @changes[..index].sum(each => each.count) and spent.size == index
+    invariant every i, ms in spent { ms == @ms_in(periods, i) }
+
     spent.push(going_on * periods.length_ms(index) + change.ms)
     going_on += change.count
   }
 
   spent
+}
+
+pub spec fn TimeSpent.ms_in(self, periods: Periods, index: Int) -> Int {
+  if not (0 <= index < periods.edges.size - 1) { return 0 }
+  going_on = @changes[..min(index, @changes.size)].sum(each => each.count)
+  going_on * (periods.edges[index + 1] - periods.edges[index]) + (@changes.get(index)?.ms else 0)
+}
+
+pub spec fn overlap_ms(from_ms: Int, to_ms: Int, other_from_ms: Int, other_to_ms: Int) -> Int {
+  max(min(to_ms, other_to_ms) - max(from_ms, other_from_ms), 0)
 }

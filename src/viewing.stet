@@ -1,5 +1,6 @@
 // What one player's sessions add to a quality report, with each part at its place in time.
 import ./history { History, Status }
+import ./periods { overlap_ms }
 import ./playback { Activity }
 import ./session { Session }
 import ./stalls { Stall, stalls_in }
@@ -40,4 +41,46 @@ fn Viewing.add_session(edit self, session: Session, status: Status) {
     :waiting => if status is not :open { @starts.push(Start { at_ms, wait_ms: none }) }
     :not_needed => {}
   }
+}
+
+// The figures that add up across periods and players. Only claims use this.
+pub type Measure = time(Activity) | stalls | stalls_left | startups | abandoned
+
+// What the player should add to a figure, for a period.
+pub spec fn Viewing.amount(self, measure: Measure, from_ms: Int, to_ms: Int) -> Int {
+  if measure is :time(activity) { return time_in(@stretches, activity, from_ms, to_ms) }
+  stalls_begun(@stalls, measure, from_ms, to_ms) + starts_begun(@starts, measure, from_ms, to_ms)
+}
+
+pub spec fn stalls_begun(stalls: [Stall], measure: Measure, from_ms: Int, to_ms: Int) -> Int {
+  stalls.count(each => {
+    from_ms <= each.at.ms() < to_ms
+      and (measure is :stalls or (measure is :stalls_left and each.outcome is :left))
+  })
+}
+
+pub spec fn starts_begun(starts: [Start], measure: Measure, from_ms: Int, to_ms: Int) -> Int {
+  starts.count(each => {
+    from_ms <= each.at_ms < to_ms
+      and if each.wait_ms is none { measure is :abandoned } else { measure is :startups }
+  })
+}
+
+pub spec fn time_in(stretches: [Stretch], activity: Activity, from_ms: Int, to_ms: Int) -> Int {
+  stretches.sum(each => {
+    if each.activity == activity { overlap_ms(each.from_ms, each.to_ms, from_ms, to_ms) } else { 0 }
+  })
+}
+
+// Cutting a period in two loses nothing, and counts nothing twice.
+pub proof fn parts_add_up(
+  viewing: Viewing,
+  measure: Measure,
+  from_ms: Int,
+  cut_ms: Int,
+  to_ms: Int,
+) {
+  require from_ms <= cut_ms <= to_ms
+  claim viewing.amount(measure, from_ms, cut_ms) + viewing.amount(measure, cut_ms, to_ms)
+    == viewing.amount(measure, from_ms, to_ms)
 }
