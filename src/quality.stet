@@ -7,7 +7,7 @@ import ./incidents {
 import ./periods { Periods }
 import ./state { State }
 import ./survey { DeviceFigures, Point, Survey }
-import ./viewing { Viewing }
+import ./viewing { Measure, Viewing }
 
 // The players that a report covers, and the time that decides which of their sessions are open.
 pub data Scope { broadcast: Text, device: Text?, now: Moment }
@@ -24,6 +24,12 @@ pub fn Quality.of(state: State, scope: Scope, steps: Periods, least: Thresholds)
   // Every step has a point.
   claim result.points.size == steps.edges.size - 1
   claim every index, point in result.points { point.at.ms() == steps.edges[index] }
+
+  // The points' times and counts add up exactly to `overall`, and so do the devices'.
+  claim every measure: Measure {
+    result.points.sum(each => each.figures.amount(measure)) == result.overall.amount(measure)
+      and result.devices.sum(each => each.figures.amount(measure)) == result.overall.amount(measure)
+  }
 
   // Every bad point is in exactly one incident, no other point is in any, and no two touch.
   claim are_apart(result.incidents)
