@@ -11,6 +11,7 @@ pub data Stall is Json { at: Moment, ms: Int, outcome: Outcome }
 
 pub fn stalls_in(session: Session, status: Status) -> List<Stall> {
   claim result.map(stall => stall.period()) == periods_in(session)
+  claim every stall in result { session.first_ms <= stall.at.ms() <= session.last_ms }
   claim if ends_in_stall(session) { result.size > 0 }
   claim every index, stall in result {
     stall.outcome

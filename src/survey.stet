@@ -14,6 +14,7 @@ pub type Survey { whole: Tally, by_step: Tally, by_device: Map<Text, Tally> = Ma
     @by_device.values().sum(tally => tally.total(measure)) == @whole.total(measure)
   }
 
+pub spec fn Survey.steps(self) -> Periods { @by_step.periods }
 pub spec fn Survey.total(self, measure: Measure) -> Int { @whole.total(measure) }
 
 pub fn Survey.new(steps: Periods) -> Survey {

@@ -4,6 +4,7 @@ import ./history { History, Status }
 import ./session { Session, Times }
 import ./stalls { ends_in_stall, periods, periods_in, stalled_ms, stalls_in }
 import ./state { Player }
+import ./viewing { Measure, session_amount, whole_amount }
 
 pub data Startups {
   count: Int = 0,  // the sessions that reached a first frame
@@ -42,6 +43,11 @@ pub fn Totals.add_player(edit self, player: Player, now: Moment) {
   claim @stalls.ended_in_leaving
     == old @stalls.ended_in_leaving + times_left(player.history, player.history.sessions.size, now)
   claim @times.stalled_ms == old @times.stalled_ms + stalled_ms(player.history.sessions)
+  claim every measure: Measure {
+    @amount(measure)
+      == (old self).amount(measure)
+        + whole_amount(player.history, player.history.sessions.size, now, measure)
+  }
 
   @players += 1
   @missing_events += player.missing_events()
@@ -59,6 +65,9 @@ fn Totals.add_session(edit self, session: Session, status: Status) {
   claim @stalls.ended_in_leaving
     == old @stalls.ended_in_leaving
       + if status is not :open and ends_in_stall(session) { 1 } else { 0 }
+  claim every measure: Measure {
+    @amount(measure) == (old self).amount(measure) + session_amount(session, status, measure)
+  }
 
   times = session.times()
   @sessions += 1
@@ -94,4 +103,18 @@ spec fn times_left(history: History, count: Int, now: Moment) -> Int {
   last = history.sessions.get(count - 1) else return 0
   has_left = history.status(count - 1, now) is not :open and ends_in_stall(last)
   times_left(history, count - 1, now) + if has_left { 1 } else { 0 }
+}
+
+pub spec fn Totals.amount(self, measure: Measure) -> Int {
+  match measure {
+    :time(:starting) => @times.starting_ms
+    :time(:playing) => @times.playing_ms
+    :time(:paused) => @times.paused_ms
+    :time(:seeking) => @times.seeking_ms
+    :time(:stalled) => @times.stalled_ms
+    :stalls => @stalls.count
+    :stalls_left => @stalls.ended_in_leaving
+    :startups => @startups.count
+    :abandoned => @startups.abandoned
+  }
 }

@@ -3,7 +3,7 @@ import ./history { History, Status }
 import ./periods { overlap_ms }
 import ./playback { Activity }
 import ./session { Session }
-import ./stalls { Stall, stalls_in }
+import ./stalls { Stall, ends_in_stall, periods_in, stalls_in }
 
 pub data Stretch { activity: Activity, from_ms: Int, to_ms: Int } where from_ms <= to_ms
 
@@ -18,6 +18,17 @@ pub data Viewing {
 }
 
 pub fn Viewing.of(history: History, now: Moment) -> Viewing {
+  claim every measure: Measure {
+    every from_ms: Int {
+      every to_ms: Int {
+        if every session in history.sessions { is_within(session, from_ms, to_ms) } {
+          result.amount(measure, from_ms, to_ms)
+            == whole_amount(history, history.sessions.size, now, measure)
+        }
+      }
+    }
+  }
+
   var viewing = Viewing {}
   for index, session in history.sessions {
     viewing.add_session(session, history.status(index, now))
@@ -27,12 +38,18 @@ pub fn Viewing.of(history: History, now: Moment) -> Viewing {
 }
 
 fn Viewing.add_session(edit self, session: Session, status: Status) {
-  var from_ms: Int = session.first_ms
-  for span in session.spans {
-    @stretches.push(Stretch { activity: span.activity, from_ms, to_ms: from_ms + span.ms })
-    from_ms += span.ms
+  claim every measure: Measure {
+    every from_ms: Int {
+      every to_ms: Int {
+        if is_within(session, from_ms, to_ms) {
+          @amount(measure, from_ms, to_ms)
+            == (old self).amount(measure, from_ms, to_ms) + session_amount(session, status, measure)
+        }
+      }
+    }
   }
 
+  add_stretches(edit @stretches, session)
   @stalls.append(stalls_in(session, status))
 
   at_ms = session.first_ms
@@ -40,6 +57,19 @@ fn Viewing.add_session(edit self, session: Session, status: Status) {
     :done => @starts.push(Start { at_ms, wait_ms: session.ms_in(:starting) })
     :waiting => if status is not :open { @starts.push(Start { at_ms, wait_ms: none }) }
     :not_needed => {}
+  }
+}
+
+fn add_stretches(edit stretches: List<Stretch>, session: Session) {
+  claim has_added(old stretches, stretches, session, session.spans.size)
+
+  var at_ms: Int = session.first_ms
+  for done, span in session.spans {
+    invariant at_ms == session.first_ms + session.spans[..done].sum(each => each.ms)
+    invariant has_added(old stretches, stretches, session, done)
+
+    stretches.push(Stretch { activity: span.activity, from_ms: at_ms, to_ms: at_ms + span.ms })
+    at_ms += span.ms
   }
 }
 
@@ -83,4 +113,45 @@ pub proof fn parts_add_up(
   require from_ms <= cut_ms <= to_ms
   claim viewing.amount(measure, from_ms, cut_ms) + viewing.amount(measure, cut_ms, to_ms)
     == viewing.amount(measure, from_ms, to_ms)
+}
+
+pub spec fn is_within(session: Session, from_ms: Int, to_ms: Int) -> Bool {
+  from_ms <= session.first_ms and session.last_ms < to_ms
+}
+
+// Any period that holds the session has gained the time of its first `count` spans.
+spec fn has_added(before: [Stretch], after: [Stretch], session: Session, count: Int) -> Bool {
+  0 <= count <= session.spans.size and every activity: Activity {
+    every from_ms: Int {
+      every to_ms: Int {
+        if is_within(session, from_ms, to_ms) {
+          time_in(after, activity, from_ms, to_ms)
+            == time_in(before, activity, from_ms, to_ms)
+              + session.spans[..count].sum(span => if span.activity == activity {
+                span.ms
+              } else {
+                0
+              })
+        }
+      }
+    }
+  }
+}
+
+// What a player's first `count` sessions add to a figure, if none of them is cut.
+pub spec fn whole_amount(history: History, count: Int, now: Moment, measure: Measure) -> Int {
+  last = history.sessions.get(count - 1) else return 0
+  whole_amount(history, count - 1, now, measure)
+    + session_amount(last, history.status(count - 1, now), measure)
+}
+
+pub spec fn session_amount(session: Session, status: Status, measure: Measure) -> Int {
+  match measure {
+    :time(activity) =>
+      session.spans.sum(span => if span.activity == activity { span.ms } else { 0 })
+    :stalls => periods_in(session).size
+    :stalls_left => Int(status is not :open and ends_in_stall(session))
+    :startups => Int(session.startup is :done)
+    :abandoned => Int(status is not :open and session.startup is :waiting)
+  }
 }
