@@ -10,8 +10,9 @@ import server/two_worlds
 import ./event { Event, Kind, PostedEvent }
 import ./examples { add_outdated_player, event_at, player_id, random_events }
 import ./history { History }
+import ./incidents { Thresholds }
 import ./intake
-import ./model { ModelPlayer, model_player, model_totals }
+import ./model { ModelPlayer, model_player, model_quality, model_totals }
 import ./stalls { Outcome, Stall }
 import ./state { Rebuild }
 
@@ -718,6 +719,7 @@ test "every report on a random night agrees with a plain model" (seed: u64) {
       expect editor().get("{path}/totals").body == json.encode(model_totals(models, now_ms))
       expect_devices(path, models, now_ms)
       expect_audience(path, models)
+      expect_quality(path, models, now_ms)
       expect_stalls(path, viewers, now_ms, device: none)
       expect_stalls(path, viewers, now_ms, device: viewers[0].model.device)
     }
@@ -748,6 +750,12 @@ fn expect_audience(path: Str, models: [ModelPlayer]) {
       models.count(player => player.sessions.any(each => each.first_ms <= at_ms < each.last_ms))
     expect reply.int_at("points.{point}.viewers") == present
   }
+}
+
+fn expect_quality(path: Str, models: [ModelPlayer], now_ms: Int) {
+  least = Thresholds { stall_ppm: 10_000, stalled_players: 1 }
+  expect engineer().get("{path}/quality?step_seconds=45&min_players=1").body
+    == json.encode(model_quality(models, nine_oclock, nine_oclock + 300_000, 45_000, least, now_ms))
 }
 
 fn expect_stalls(path: Str, viewers: [Viewer], now_ms: Int, device: Text?) {
