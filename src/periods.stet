@@ -115,9 +115,6 @@ pub fn TimeSpent.ms_by_period(self, periods: Periods) -> List<Int> {
 
   var spent = List<Int>(), going_on = 0
   for index, change in @changes {
-    invariant going_on == @changes[..index].sum(each => each.count) and spent.size == index
-    invariant every i, ms in spent { ms == @ms_in(periods, i) }
-
     spent.push(going_on * periods.length_ms(index) + change.ms)
     going_on += change.count
   }

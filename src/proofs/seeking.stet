@@ -64,6 +64,7 @@ fn add_all(edit history: History, seek_ms: Int, later: [Event]) {
 
   spec var landing = 0  // the event at which the latest seek landed
   for at, event in later {
+    // No event so far has begun a stall. The other invariants say why the next one can't.
     invariant follows_seek(history) and has_same_stalls(history, old history)
     invariant seek_ms <= history.latest_ms()
     invariant if history.seek is :landed(ms) {

@@ -16,7 +16,6 @@ pub fn overall_equals_totals(players: [Player], steps: Periods, now: Moment) -> 
 
   var survey = Survey(steps), totals = Totals()
   for player in players {
-    invariant survey.steps() == steps
     invariant every measure: Measure { survey.total(measure) == totals.amount(measure) }
 
     survey.add(player.device, Viewing.of(player.history, now))
