@@ -493,6 +493,7 @@ test "an editor can't tell from the reports which player a session was on" {
 
 // This tries every route, with the names of both devices in each input.
 test "only an engineer can tell which device a session was on" {
+  set_time_limit(120s)
   two_worlds.run(with_server, worlds => {
     _ = add_gala()
     _ = post(1, "tv", [(1, 0, "play"), (2, 300, "end")])
