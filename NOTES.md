@@ -60,7 +60,8 @@ None.
 - A broadcast's times only set the default range of its curve and its quality report. Its totals cover
   all of its events.
 - A range or a period runs up to, but not at, its end, so it doesn't hold an event that's dated `to`.
-  A fraction of a millisecond in `from` or `to` is dropped, and an empty option is one that's left out.
+  A fraction of a millisecond in `from` or `to` is dropped. An empty `from`, `to` or `device` counts
+  as left out.
 - A stall counts in the period where it began, with its real outcome, and a startup in the one where
   its session began, with its whole wait. The list of stalls goes by where they began too.
 - A batch is refused whole if an event is malformed, is numbered over 25,000 or is dated more than a
