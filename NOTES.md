@@ -1,7 +1,8 @@
 # Notes
 
 ## Open questions
-None.
+- Should editors see one device's audience curve? They read the whole curve, and the ticket that added
+  `device` doesn't say who may use it. It's a figure by device, so rule 7 keeps it for engineers.
 
 ## Rules that must always hold
 1. A session's starting, playing, paused, seeking and stalled milliseconds add up exactly to its
@@ -12,7 +13,7 @@ None.
 5. No player is counted as two viewers at the same moment.
 6. An event that was acknowledged isn't lost.
 7. Only staff can read the figures, and only engineers can read figures by device, the quality report
-   or one viewer's sessions.
+   or one viewer's sessions. One device's audience curve is a figure by device.
 8. The work that one address's posts can cause is limited, whatever is in them.
 9. An event of an unknown type never costs a player its other events.
 10. Stored sessions follow today's rules.
@@ -22,6 +23,8 @@ None.
     that holds every event, they equal the totals.
 13. In every period of that report, the five states add up exactly to its length.
 14. Every bad point is in exactly one incident, no other point is in any, and no two incidents touch.
+15. At every point, the `viewers` of all the devices' audience curves add up exactly to the whole
+    curve's.
 
 ## Other rules
 - Silence is over 90 seconds between two events, or since the last one, by the events' own times.
@@ -41,7 +44,9 @@ None.
   times. Otherwise the earlier-dated one is kept, and a tie goes by their types. A known event that an
   earlier release dropped for an unknown one stays lost, unless it's sent again.
 - `unknown_events` counts only those that are kept, and their names aren't stored.
-- If a player names two devices, the one that sorts first is kept.
+- If a player names two devices, the one that sorts first is kept, in every report.
+- A `device` in a query has to match exactly, and an unknown name matches no player.
+- An editor who asks for a device's curve gets 403, whether or not the device or the broadcast exists.
 - An open session is counted up to its last event, so the last 30 seconds of a live curve read low.
   `open_sessions` in the totals is the number who are watching now.
 - A player that's heard again after a silence begins a new session, in the state that it was in, and
