@@ -1110,3 +1110,125 @@ test "by default, an incident takes ten stalled players and a hundredth of the t
     expect incident_rows("") == ["0 60000 10000 10 tv"]
   })
 }
+
+// Two viewers on tv and two on android. The whole audience peaks before the tv's does.
+fn post_a_night_on_two_devices() {
+  _ = post_in_order(1, [
+    (0, "play"),
+    (1000, "buffer_ready"),
+    (60_000, "heartbeat"),
+    (120_000, "heartbeat"),
+    (180_000, "end"),
+  ])
+
+  _ = post(2, "android", [
+    (1, 58_000, "play"),
+    (2, 62_000, "buffer_ready"),
+    (3, 90_000, "buffer_empty"),
+    (4, 130_000, "end"),
+  ])
+
+  _ = post_in_order(3, [(120_000, "play"), (122_000, "buffer_ready"), (150_000, "end")])
+  _ = post(4, "android", [(1, 70_000, "play"), (2, 71_000, "buffer_ready"), (3, 100_000, "end")])
+}
+
+// Each point is its milliseconds after 09:00, its `viewers` and its `peak_viewers`.
+fn expect_curve(query: Str, points: [(Int, Int, Int)], peak: Int, peak_ms: Int) {
+  items = points.map(((ms, viewers, peak_viewers)) => {
+    "\{\"at\":\"{moment(ms)}\",\"viewers\":{viewers},\"peak_viewers\":{peak_viewers}}"
+  })
+
+  reply = gala_report("audience?{query}")
+  expect reply.status() == 200
+  expect reply.body == compact("""
+    \{"peak":\{"at":"{moment(peak_ms)}","viewers":{peak}},"points":[{items.join(",")}]}
+    """)
+}
+
+fn expect_the_whole_curve() {
+  for query in ["", "device="] {
+    expect_curve(query, [(0, 1, 2), (60_000, 2, 3), (120_000, 3, 3)], peak: 3, peak_ms: 70_000)
+  }
+}
+
+test "a device's curve has its own points and its own peak" {
+  with_short_gala(() => {
+    post_a_night_on_two_devices()
+    expect_the_whole_curve()
+    expect_curve(
+      "device=tv",
+      [(0, 1, 1), (60_000, 1, 1), (120_000, 2, 2)],
+      peak: 2,
+      peak_ms: 120_000,
+    )
+    expect_curve(
+      "device=android",
+      [(0, 0, 1), (60_000, 1, 2), (120_000, 1, 1)],
+      peak: 2,
+      peak_ms: 70_000,
+    )
+
+    part = "device=android&{range(100_000, 150_000)}&step_seconds=30"
+    expect_curve(part, [(100_000, 1, 1), (130_000, 0, 0)], peak: 1, peak_ms: 100_000)
+  })
+}
+
+test "a name that isn't exactly a device's has a curve of zeros" {
+  with_short_gala(() => {
+    post_a_night_on_two_devices()
+    for name in ["nothing", "TV", "t", "tv%20", "%20", "x".repeat(65)] {
+      expect_curve(
+        "device={name}",
+        [(0, 0, 0), (60_000, 0, 0), (120_000, 0, 0)],
+        peak: 0,
+        peak_ms: 0,
+      )
+    }
+  })
+}
+
+test "a player that names a second device is in just one device's curve" {
+  with_short_gala(() => {
+    post_a_night_on_two_devices()
+    expect post(3, "android", [(3, 150_000, "end")]).status() == 200
+    expect_curve("device=tv", [(0, 1, 1), (60_000, 1, 1), (120_000, 1, 1)], peak: 1, peak_ms: 0)
+    expect_curve(
+      "device=android",
+      [(0, 0, 1), (60_000, 1, 2), (120_000, 2, 2)],
+      peak: 2,
+      peak_ms: 70_000,
+    )
+    expect_the_whole_curve()
+  })
+}
+
+test "a device's curve is refused where the whole curve is" {
+  with_short_gala(() => {
+    expect engineer().get("/broadcasts/news/audience?device=tv").status() == 404
+    for bad in ["step_seconds=0", range(5, 5), "{range(0, 100_000_001)}&step_seconds=1"] {
+      reply = gala_report("audience?device=tv&{bad}")
+      expect reply.status() == 400
+      expect reply.text_at("error") == gala_report("audience?{bad}").text_at("error")
+    }
+  })
+}
+
+test "a device's curve is for engineers, and editors keep the whole curve" {
+  with_short_gala(() => {
+    post_a_night_on_two_devices()
+    audience = "/broadcasts/gala/audience"
+    expect anonymous().get("{audience}?device=tv").status() == 401
+    for path in [
+      "{audience}?device=tv",
+      "{audience}?device=nothing",
+      "/broadcasts/news/audience?device=tv",
+    ] {
+      reply = editor().get(path)
+      expect reply.status() == 403 and reply.text_at("error") == "forbidden"
+    }
+
+    for query in ["", "?device="] {
+      expect editor().get("{audience}{query}").body == gala_report("audience").body
+    }
+  })
+}

@@ -7,7 +7,7 @@ import ./audience { Audience, Peak, Point, Stay, add_stays }
 import ./incidents { Threshold, Thresholds }
 import ./periods { Periods }
 import ./quality { Quality, Scope }
-import ./staff { Engineer, Staff }
+import ./staff { Engineer, Staff, is_engineer }
 import ./state { database, Broadcast, BroadcastId }
 import ./totals { Totals }
 
@@ -78,15 +78,30 @@ fn CurveWanted.range(self, listing: Broadcast, max_points: Int) -> CurveRange {
   CurveRange { from_ms, to_ms, step_ms }
 }
 
+data AudienceWanted is http.Query { device: Text? }
 data Curve is Json { peak: Peak, points: List<Point> }
 
-fn show_audience(_: Staff, request: Request, broadcast: BroadcastId, wanted: CurveWanted) -> Curve {
+fn show_audience(
+  caller: Staff,
+  request: Request,
+  broadcast: BroadcastId,
+  curve: CurveWanted,
+  wanted: AudienceWanted,
+) -> Curve {
+  if wanted.device is not none and not is_engineer(caller) {
+    fail error.forbidden("Only engineers can read figures by device.")
+  }
+
   database.read(request, state => {
     listing = error.found(state.broadcasts.get(broadcast))
-    CurveRange { from_ms, to_ms, step_ms } = wanted.range(listing, max_curve_points)
+    CurveRange { from_ms, to_ms, step_ms } = curve.range(listing, max_curve_points)
 
     var stays = List<Stay>()
-    for row in state.players.all().under(broadcast) { add_stays(edit stays, row.value().history) }
+    for row in state.players.all().under(broadcast) {
+      player = row.value()
+      if wanted.device is some(device) and device != player.device { continue }
+      add_stays(edit stays, player.history)
+    }
 
     viewers = Audience.of(stays)
     Curve { peak: viewers.peak(from_ms, to_ms), points: viewers.curve(from_ms, to_ms, step_ms) }

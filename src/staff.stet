@@ -12,6 +12,8 @@ const engineer_role = 2
 pub type Staff = http.Staff<Text>
 pub type Engineer = verbs.HasRole<Text, engineer_role>
 
+pub fn is_engineer(caller: Staff) -> Bool { caller.role >= engineer_role }
+
 pub type Tokens { editors: config.Tokens, engineers: config.Tokens }
 
 pub fn Tokens.from_env() -> Tokens {
