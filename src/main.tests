@@ -12,7 +12,7 @@ import ./examples { add_outdated_player, event_at, player_id, random_events }
 import ./history { History }
 import ./incidents { Thresholds }
 import ./intake
-import ./model { ModelPlayer, model_player, model_quality, model_totals }
+import ./model { ModelPlayer, model_curve, model_player, model_quality, model_totals }
 import ./stalls { Outcome, Stall }
 import ./state { Rebuild }
 
@@ -720,6 +720,7 @@ test "every report on a random night agrees with a plain model" (seed: u64) {
       expect editor().get("{path}/totals").body == json.encode(model_totals(models, now_ms))
       expect_devices(path, models, now_ms)
       expect_audience(path, models)
+      expect_audience_by_device(path, models)
       expect_quality(path, models, now_ms)
       expect_stalls(path, viewers, now_ms, device: none)
       expect_stalls(path, viewers, now_ms, device: viewers[0].model.device)
@@ -750,6 +751,23 @@ fn expect_audience(path: Str, models: [ModelPlayer]) {
     present =
       models.count(player => player.sessions.any(each => each.first_ms <= at_ms < each.last_ms))
     expect reply.int_at("points.{point}.viewers") == present
+  }
+}
+
+fn expect_audience_by_device(path: Str, models: [ModelPlayer]) {
+  query = "{path}/audience?step_seconds=30"
+  curves = device_names.map(device => engineer().get("{query}&device={device}"))
+  for index, device in device_names {
+    kept = models.filter(each => each.device == device)
+    expect curves[index].body
+      == json.encode(model_curve(kept, nine_oclock, nine_oclock + 300_000, 30_000))
+  }
+
+  whole = editor().get(query)
+  expect whole.body == json.encode(model_curve(models, nine_oclock, nine_oclock + 300_000, 30_000))
+  for point in 0..10 {
+    field = "points.{point}.viewers"
+    expect curves.sum(curve => curve.int_at(field)) == whole.int_at(field)
   }
 }
 

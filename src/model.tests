@@ -1,6 +1,7 @@
 // A slow, plain version of the rules in README.md, which calls none of the real code. It keeps no
 // state, and answers each question by looking back over the events.
 import json { Json }
+import ./audience { Peak, Point }
 import ./event { Event, Kind }
 import ./figures { StallFigures, StartupFigures }
 import ./incidents { Thresholds }
@@ -199,6 +200,33 @@ pub fn model_totals(players: [ModelPlayer], now_ms: Int) -> ModelTotals {
     missing_events: players.sum(player => player.missing_events),
     unknown_events: players.sum(player => player.unknown_events),
   }
+}
+
+pub data ModelCurve is Json { peak: Peak, points: List<Point> }
+
+fn model_viewers(players: [ModelPlayer], at_ms: Int) -> Int {
+  players.count(player => player.sessions.any(each => each.first_ms <= at_ms < each.last_ms))
+}
+
+fn model_peak(players: [ModelPlayer], from_ms: Int, to_ms: Int) -> Peak {
+  changes =
+    players.flat_map(player => player.sessions.flat_map(each => [each.first_ms, each.last_ms]))
+  moments = changes.filter(ms => from_ms < ms < to_ms) + [from_ms]
+  at_ms = moments.sorted_by(ms => (-model_viewers(players, ms), ms))[0]
+  Peak { at: Moment.from_ms(at_ms), viewers: model_viewers(players, at_ms) }
+}
+
+pub fn model_curve(players: [ModelPlayer], from_ms: Int, to_ms: Int, step_ms: Int) -> ModelCurve {
+  points = List.filled_by((to_ms - from_ms).ceil_div(step_ms), index => {
+    at_ms = from_ms + index * step_ms
+    Point {
+      at: Moment.from_ms(at_ms),
+      viewers: model_viewers(players, at_ms),
+      peak_viewers: model_peak(players, at_ms, min(at_ms + step_ms, to_ms)).viewers,
+    }
+  })
+
+  ModelCurve { peak: model_peak(players, from_ms, to_ms), points }
 }
 
 pub data ModelFigures {
