@@ -1,7 +1,9 @@
 // Counts simultaneous viewers.
 import json { Json }
+import uuid { Uuid }
 import ./history { History }
 import ./session { Session }
+import ./state { Player, State }
 
 // A viewer is there from the first moment of their session, and gone at its last. So one who ends a
 // session and begins another in the same millisecond counts once.
@@ -27,7 +29,7 @@ spec fn present(stays: [Stay], at_ms: Int) -> Int {
   stays.count(stay => stay.from_ms <= at_ms < stay.to_ms)
 }
 
-spec fn is_watching(sessions: [Session], at_ms: Int) -> Bool {
+pub spec fn is_watching(sessions: [Session], at_ms: Int) -> Bool {
   any session in sessions { session.first_ms <= at_ms < session.last_ms }
 }
 
@@ -47,6 +49,56 @@ pub fn Audience.of(stays: [Stay]) -> Audience {
     arrivals: stays.map(stay => stay.from_ms).sorted(),
     departures: stays.map(stay => stay.to_ms).sorted(),
   }
+}
+
+// The audience of a broadcast's stored players, or of just those on one device.
+pub fn Audience.of_broadcast(state: State, broadcast: Str, device: Text?) -> Audience {
+  claim every at_ms: Int {
+    result.viewers_at(at_ms) == watching(state.players.contents(), broadcast, device, at_ms)
+  }
+
+  var stays = List<Stay>()
+  spec var unread = state.players.contents()
+  for row in state.players.all().under(broadcast) {
+    invariant every key: (Text, Uuid) {
+      if key.0 == broadcast { identical(unread.get(key), _rest.rows_left().get(key)) }
+    }
+
+    invariant every at_ms: Int {
+      present(stays, at_ms) + watching(unread, broadcast, device, at_ms)
+        == watching(state.players.contents(), broadcast, device, at_ms)
+    }
+
+    player = row.value()
+    prove identical(unread.get(row.key()), some(player))
+    spec unread = unread.without(row.key())
+    if device is some(name) and name != player.device { continue }
+    add_stays(edit stays, player.history)
+  }
+
+  prove every row in unread.entry_list() { row.key.0 != broadcast }
+  prove every at_ms: Int { watching(unread, broadcast, device, at_ms) == 0 }
+  prove every at_ms: Int {
+    Audience.of(stays).viewers_at(at_ms) == present(stays, at_ms)
+  } by {
+    counts_those_present(stays, at_ms)
+  }
+
+  Audience.of(stays)
+}
+
+// How many of a broadcast's players are in a session at this moment, on `device` if it's given.
+pub spec fn watching(
+  players: SpecMap<(Text, Uuid), Player>,
+  broadcast: Str,
+  device: Text?,
+  at_ms: Int,
+) -> Int {
+  players.entry_list().count(row => {
+    row.key.0 == broadcast
+      and (device is none or device == row.value.device)
+      and is_watching(row.value.history.sessions, at_ms)
+  })
 }
 
 pub fn Audience.viewers_at(self, at_ms: Int) -> Int {
@@ -85,8 +137,16 @@ pub data Point is Json { at: Moment, viewers: Int, peak_viewers: Int }
 pub fn Audience.curve(self, from_ms: Int, to_ms: Int, step_ms: Int) -> List<Point> {
   require step_ms > 0
 
+  // The range alone decides the points, and each has the viewers at its moment.
+  claim if from_ms < to_ms { result.size == (to_ms - from_ms).ceil_div(step_ms) }
+  claim every index, point in result { point.at.ms() == from_ms + index * step_ms }
+  claim every point in result { point.viewers == @viewers_at(point.at.ms()) }
+
   var points = List<Point>(), at_ms = from_ms
   while at_ms < to_ms {
+    invariant if from_ms < to_ms { at_ms == min(from_ms + points.size * step_ms, to_ms) }
+    invariant if from_ms < to_ms { from_ms + (points.size - 1) * step_ms < to_ms }
+
     next_ms = min(at_ms + step_ms, to_ms)
     points.push(Point {
       at: Moment.from_ms(at_ms),

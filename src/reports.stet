@@ -3,7 +3,7 @@ import error
 import json { Json }
 import server/http { Request }
 import server/verbs { Verbs }
-import ./audience { Audience, Peak, Point, Stay, add_stays }
+import ./audience { Audience, Peak, Point }
 import ./incidents { Threshold, Thresholds }
 import ./periods { Periods }
 import ./quality { Quality, Scope }
@@ -88,6 +88,9 @@ fn show_audience(
   curve: CurveWanted,
   wanted: AudienceWanted,
 ) -> Curve {
+  // Only an engineer gets a device's curve.
+  claim if wanted.device is not none and caller.role < 2 { fails }
+
   if wanted.device is not none and not is_engineer(caller) {
     fail error.forbidden("Only engineers can read figures by device.")
   }
@@ -96,14 +99,7 @@ fn show_audience(
     listing = error.found(state.broadcasts.get(broadcast))
     CurveRange { from_ms, to_ms, step_ms } = curve.range(listing, max_curve_points)
 
-    var stays = List<Stay>()
-    for row in state.players.all().under(broadcast) {
-      player = row.value()
-      if wanted.device is some(device) and device != player.device { continue }
-      add_stays(edit stays, player.history)
-    }
-
-    viewers = Audience.of(stays)
+    viewers = Audience.of_broadcast(state, broadcast, wanted.device)
     Curve { peak: viewers.peak(from_ms, to_ms), points: viewers.curve(from_ms, to_ms, step_ms) }
   })
 }
