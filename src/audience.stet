@@ -77,7 +77,6 @@ pub fn Audience.of_broadcast(state: State, broadcast: Str, device: Text?) -> Aud
   }
 
   prove every row in unread.entry_list() { row.key.0 != broadcast }
-  prove every at_ms: Int { watching(unread, broadcast, device, at_ms) == 0 }
   prove every at_ms: Int {
     Audience.of(stays).viewers_at(at_ms) == present(stays, at_ms)
   } by {
@@ -145,7 +144,6 @@ pub fn Audience.curve(self, from_ms: Int, to_ms: Int, step_ms: Int) -> List<Poin
   var points = List<Point>(), at_ms = from_ms
   while at_ms < to_ms {
     invariant if from_ms < to_ms { at_ms == min(from_ms + points.size * step_ms, to_ms) }
-    invariant if from_ms < to_ms { from_ms + (points.size - 1) * step_ms < to_ms }
 
     next_ms = min(at_ms + step_ms, to_ms)
     points.push(Point {

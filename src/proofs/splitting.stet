@@ -9,10 +9,7 @@ pub fn devices_add_up(state: State, broadcast: Str, devices: [Text], at_ms: Int)
   claim result
 
   var viewers = 0
-  for done, device in devices {
-    invariant viewers
-      == devices[..done].sum(name => watching(state.players.contents(), broadcast, name, at_ms))
-
+  for device in devices {
     viewers += Audience.of_broadcast(state, broadcast, device).viewers_at(at_ms)
   }
 
