@@ -6,6 +6,7 @@ import os
 import random
 import subprocess
 import time
+import urllib.parse
 import uuid
 from concurrent.futures import ThreadPoolExecutor
 
@@ -120,8 +121,10 @@ def check_the_limits():
     assert len(limits["stalls?limit=500"]["players"][0]["stalls"]) == (MAX_SEQ - 1) // 2
     for player, count in enumerate([1, MAX_SEQ]):
         assert len(call("GET", f"/broadcasts/limits/players/{uuid.UUID(int=player)}")["sessions"]) == count
-    curve = call("GET", "/broadcasts/limits/audience?step_seconds=1&to=2024-12-07T21:46:40Z")
+    longest_curve = "/broadcasts/limits/audience?step_seconds=1&to=2024-12-07T21:46:40Z"
+    curve = call("GET", longest_curve)
     assert len(curve["points"]) == 100_000
+    assert call("GET", f"{longest_curve}&device={urllib.parse.quote('ä' * 64)}") == curve
     # The longest range there can be: 10,000 days.
     quality = call("GET", "/broadcasts/limits/quality?step_seconds=86400&to=2052-04-23T18:00:00Z&min_players=1")
     assert len(quality["points"]) == 10_000 and len(quality["incidents"]) == 1
@@ -175,6 +178,9 @@ def check_an_outage(players):
     assert incident["worst_device"] == "device-3"
     assert incident["figures"]["stalled_players"] == players // 5
     assert incident["figures"]["stall_ppm"] == 200_000
+
+    curve = call("GET", "/broadcasts/outage/audience?step_seconds=1&to=2024-12-06T20:00:00Z&device=device-3")
+    assert [point["viewers"] for point in curve["points"]] == [players // 5] * 7200
 
 
 server = start()
