@@ -46,3 +46,50 @@ are in milliseconds.
 8. **The totals cover more than the broadcast.** An hour's viewing on the day before, as in a
    rehearsal, counted in full, while the curve's peak was 0. The totals ignore `from` and `device`
    without saying so. Should they keep to the broadcast's times?
+
+## 2027-01-08, at 2898d43: no bug found
+
+This looked where the review above didn't. Tried on the built server:
+- A live night of 60,000 players and 1.2 million posts, out of order, with 512 MB of memory. Meanwhile,
+  540 reports each took under 1 s, and other readers hung up early. The totals came out exact.
+- Eight reports at once on two million players, with 1 GB. Those that didn't fit got 507, and no post
+  failed. A device's curve was no slower than the whole.
+- A changed byte at 22 places in the data files: it refused to start, gave 500 or gave the same reports.
+  With the folder removed or replaced while in use, or files that couldn't grow, posts were refused.
+  Unless the folder was removed, it still had every player that it had acknowledged.
+- What a browser sends: preflights, beacons, cookies and the site's own token. The headers let another
+  site's page read a 400, 404, 413 or 429. Also odd JSON, UUIDs in capitals and token settings.
+- Time zones, years 0 and 9999, a leap second, broadcasts whose ids begin alike, wrong cursors, and 510
+  players with 12,499 stalls each.
+- About 25 viewings and outages made by hand, where a seek, a pause, a silence and a startup meet.
+
+### For the owner to decide
+As above, each of these follows README.md or NOTES.md, the worst is first, and times are in milliseconds.
+
+1. **An outage can give no incident and a `stall_ppm` of 0.** Should these count?
+   - 200 viewers sent `buffer_empty` at 50000, and were never heard again, as when a network goes down.
+     All 200 ended in leaving, but their stalls took no time, so no point was bad.
+   - Beside 100 untroubled viewers, 200 on `android` waited five minutes for a first frame that never
+     came. They showed as abandoned and as starting time, but the p95 wait was 1 s, and the curve had 300.
+2. **One stranger can put a broadcast's quality report out of use for good.** One address, within its
+   limits, posted three million players in 11 minutes, each with one `play` and a device name of its
+   own. The report then got 507, "ask for less at a time", even for one minute with `limit=1`. With
+   `device`, it still worked. With 1 GB of memory and eight reports at once, two million stopped
+   `/devices` too. Should a broadcast have a limit on device names?
+3. **A freeze that begins just after a seek is never a stall, however long it lasts.** `seek` 10000,
+   `buffer_ready` 10500, `buffer_empty` 12000, heartbeats and `end` 200000 gave 188 s of seeking, and
+   nobody who left in a stall. A seek to where the viewer left off, before the first frame, does the
+   same. Should the excuse run out?
+4. **One stall can end in leaving several times.** `buffer_empty` 5000, heartbeats at 125000, 245000 and
+   365000, as from a device that wakes every two minutes, and `buffer_ready` 370000 gave four stalls.
+   Three ended in leaving, though the viewer stayed. Likewise, `play` 0, `heartbeat` 30000, and `pause`
+   and `end` at 200000 gave two abandoned startups. Should a wait that crosses a silence count once?
+5. **`worst_device` can name the most popular device, and not the broken one.** 500 `tv` viewers stalled
+   for 1.5 s each, and 12 on `android` for 59 s of their 60. The incident named `tv`, at 25,000 ppm,
+   though `android` was at 983,333. Should it go by the share of time?
+6. **A player that keeps its id across a reload loses events, with no sign.** After three events, it
+   numbered from 1 again. Its second `play`, its 5 s startup and a 40 s stall that it left in were all
+   acknowledged and dropped, and the totals showed 89 s of playing and no missing events. Should events
+   that lose their number to a different one be counted?
+7. **Dates in seconds are accepted, as 1970.** A 10 s stall then added 10 ms to the totals, and its
+   viewer wasn't on the curve. Should an event from years before the broadcast be refused?
