@@ -1,8 +1,7 @@
 # Notes
 
 ## Open questions
-- Should editors see one device's audience curve? They read the whole curve, and the ticket that added
-  `device` doesn't say who may use it. It's a figure by device, so rule 7 keeps it for engineers.
+None.
 
 ## Rules that must always hold
 1. A session's starting, playing, paused, seeking and stalled milliseconds add up exactly to its
