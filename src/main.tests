@@ -220,8 +220,8 @@ test "a player on any site can post, with fields of its own" {
 }
 
 // Numbers the events from 1.
-fn post_in_order(player: Int, events: [(Int, Str)]) -> Reply {
-  post(player, "tv", List.filled_by(events.size, i => (i + 1, events[i].0, events[i].1)))
+fn post_in_order(player: Int, events: [(Int, Str)], device: Str = "tv") -> Reply {
+  post(player, device, List.filled_by(events.size, i => (i + 1, events[i].0, events[i].1)))
 }
 
 fn with_past_gala(scene: fn()) {
@@ -1039,7 +1039,7 @@ test "a stall that takes no time counts where it began, even if an unknown event
       == ["2000 59000 0 0 0 0 0 0 1 1000 1000", "5000 0 0 0 null 1 1 1 0 null null"]
     expect column(report, "points", "figures.length_ms") == ["61000", "5000", "0"]
     expect column(report, "points", "figures.startups.abandoned") == ["1", "0", "0"]
-    expect incident_rows("min_players=1").is_empty()
+    expect incident_rows("min_players=1") == ["0 120000 0 1 tv"]
     expect gala_report("totals").int_at("unknown_events") == 0
   })
 }
@@ -1085,8 +1085,8 @@ fn incident_rows(query: Str) -> List<Text> {
       "{json.decode<Moment>(reply.json_at("{path}.{name}")).ms() - nine_oclock}"
     })
 
-    rest = ["figures.stall_ppm", "figures.stalled_players", "worst_device"]
-    (times + rest.map(name => reply.text_at("{path}.{name}"))).join(" ")
+    figures = ["stall_ppm", "stalled_players"].map(name => reply.json_at("{path}.figures.{name}"))
+    (times + figures + [reply.text_at("{path}.worst_device")]).join(" ")
   })
 }
 
@@ -1126,6 +1126,57 @@ test "by default, an incident takes ten stalled players and a hundredth of the t
     }
 
     expect incident_rows("") == ["0 60000 10000 10 tv"]
+  })
+}
+
+// The players from `first` on all send the same events.
+fn post_alike(first: Int, count: Int, device: Str, events: [(Int, Str)]) {
+  for player in first..first + count {
+    expect post_in_order(player, events, device).status() == 200
+  }
+}
+
+const calm_viewing: List<(Int, Str)> = [
+  (0, "play"),
+  (1000, "buffer_ready"),
+  (60_000, "heartbeat"),
+  (120_000, "heartbeat"),
+  (180_000, "end"),
+]
+
+test "viewers who go silent as they stall are an incident" {
+  with_short_gala(() => {
+    post_alike(0, 20, "tv", calm_viewing)
+    post_alike(20, 10, "android", [(0, "play"), (1000, "buffer_ready"), (70_000, "buffer_empty")])
+    expect incident_rows("") == ["60000 120000 0 10 android"]
+    expect incident_rows("threshold_ppm=1000000") == incident_rows("")
+    expect incident_rows("min_players=11").is_empty()
+
+    // Once one of its points is bad for its stall time, the worst device goes by that.
+    post_alike(30, 10, "web", [
+      (0, "play"),
+      (1000, "buffer_ready"),
+      (60_000, "heartbeat"),
+      (120_000, "buffer_empty"),
+      (130_000, "buffer_ready"),
+      (180_000, "end"),
+    ])
+
+    expect incident_rows("") == ["60000 180000 27027 20 web"]
+  })
+}
+
+test "viewers who never get a first frame are an incident, if they're a quarter of the waits" {
+  with_short_gala(() => {
+    post_alike(0, 28, "tv", calm_viewing)
+    brief_stall: List<(Int, Str)> = [(10_000, "buffer_empty"), (10_100, "buffer_ready")]
+    post_alike(28, 1, "tv", calm_viewing[..2] + brief_stall + calm_viewing[2..])
+    post_alike(29, 10, "web", [(0, "play"), (60_000, "heartbeat"), (100_000, "end")])
+    expect incident_rows("") == ["0 60000 58 1 web"]
+
+    post_alike(39, 1, "tv", calm_viewing)
+    expect incident_rows("").is_empty()
+    expect incident_rows("device=web") == ["0 60000 null 0 web"]
   })
 }
 
