@@ -132,6 +132,12 @@ pub spec fn cover_the_bad_points(
 }
 
 spec fn reaches(point: Point, least: Thresholds) -> Bool {
+  losses = point.figures.amount(:stalls_left) + point.figures.amount(:abandoned)
+  waits = point.figures.amount(:stalls)
+    + point.figures.amount(:startups)
+    + point.figures.amount(:abandoned)
+  if least.stalled_players <= losses and waits <= 4 * losses { return true }
+
   point.figures.stall_ppm is some(ppm)
     and least.stall_ppm <= ppm
     and least.stalled_players <= point.figures.stalled_players

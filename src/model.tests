@@ -326,8 +326,15 @@ fn model_devices(
     .sorted_by(each => (-each.figures.times.stalled_ms, each.device[..]))
 }
 
-fn ModelFigures.is_bad(self, least: Thresholds) -> Bool {
+fn ModelFigures.stalls_too_much(self, least: Thresholds) -> Bool {
   @stall_ppm is some(ppm) and ppm >= least.stall_ppm and @stalled_players >= least.stalled_players
+}
+
+fn ModelFigures.losses(self) -> Int { @stalls.ended_in_leaving + @startups.abandoned }
+
+fn ModelFigures.is_bad(self, least: Thresholds) -> Bool {
+  waits = @stalls.count + @startups.count + @startups.abandoned
+  @stalls_too_much(least) or (@losses() >= least.stalled_players and @losses() >= waits.ceil_div(4))
 }
 
 pub fn model_quality(
@@ -348,11 +355,16 @@ pub fn model_quality(
   for run in points.chunks_by(point => point.figures.is_bad(least)) {
     if not run[0].figures.is_bad(least) { continue }
     (first_ms, end_ms) = (run[0].at.ms(), min(run[0].at.ms() + run.size * step_ms, to_ms))
+    var ranked = model_devices(players, first_ms, end_ms, now_ms)
+    if not run.any(point => point.figures.stalls_too_much(least)) {
+      ranked.sort_by(each => (-each.figures.losses(), each.device[..]))
+    }
+
     found.push(ModelIncident {
       from: run[0].at,
       to: Moment.from_ms(end_ms),
       figures: model_figures(players, first_ms, end_ms, now_ms),
-      worst_device: model_devices(players, first_ms, end_ms, now_ms)[0].device,
+      worst_device: ranked[0].device,
     })
   }
 

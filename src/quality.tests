@@ -1,5 +1,6 @@
 import random
-import ./examples { player_id, random_events }
+import ./event { Kind }
+import ./examples { event_at, player_id, random_events }
 import ./intake
 import ./model { ModelPlayer, model_player, model_quality }
 import ./session { Times }
@@ -80,4 +81,42 @@ test "however a whole night is cut, its parts add up to the totals" (seed: u64) 
   expect sum_of([report.overall]) == expected
   expect sum_of(report.points.map(each => each.figures)) == expected
   expect sum_of(report.devices.map(each => each.figures)) == expected
+}
+
+// The viewers who give up either never get a first frame, or never get over a stall.
+const lost_viewings: List<List<Kind>> = [
+  [:play],
+  [:play, :end],
+  [:play, :heartbeat, :pause],
+  [:play, :buffer_ready, :buffer_empty],
+  [:play, :buffer_ready, :buffer_empty, :heartbeat],
+  [:play, :buffer_ready, :buffer_empty, :end],
+  [:play, :buffer_ready, :buffer_empty, :pause, :end],
+  [:play, :buffer_ready, :buffer_empty, :seek],
+]
+
+test "a minute in which a third of the viewers give up is an incident, however they go" (
+  seed: u64,
+) {
+  var rng = random.new(seed), state = State {}
+  lost_count = 1 + rng.below(12)
+  for number in 0..3 * lost_count {
+    is_lost = number < lost_count
+    kinds: List<Kind> = if is_lost {
+      lost_viewings[rng.below(lost_viewings.size)]
+    } else {
+      [:play, :buffer_ready, :end]
+    }
+
+    gap_ms = 1 + rng.below(10_000)
+    events = List.filled_by(kinds.size, i => event_at(i + 1, 60_000 + i * gap_ms, kinds[i]))
+    device = if is_lost { "tablet" } else { "phone" }
+    _ = intake.record(edit state, "gala", player_id(number), device, events)
+  }
+
+  scope = Scope { broadcast: "gala", device: none, now: Moment.from_ms(900_000) }
+  least = Thresholds { stall_ppm: 1 + rng.below(1_000_000), stalled_players: lost_count }
+  found = Quality.of(state, scope, Periods.steps(0, 180_000, 60_000), least).incidents
+  expect found.map(each => (each.from.ms(), each.to.ms())) == [(60_000, 120_000)]
+  expect found[0].worst_device == "tablet"
 }
