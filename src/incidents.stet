@@ -8,11 +8,22 @@ import ./survey { Point }
 import ./viewing { Start }
 
 pub type Threshold = Int where 1 <= it <= 1_000_000
-pub data Thresholds { stall_ppm: Threshold, stalled_players: Threshold }
+pub data Thresholds { stall_ppm: Threshold, players: Threshold }
 
 fn is_bad(point: Point, least: Thresholds) -> Bool {
-  stall_ppm = point.figures.stall_ppm else return false
-  stall_ppm >= least.stall_ppm and point.figures.stalled_players >= least.stalled_players
+  has_much_stall_time(point.figures, least) or has_many_losses(point.figures, least)
+}
+
+fn has_much_stall_time(figures: Figures, least: Thresholds) -> Bool {
+  stall_ppm = figures.stall_ppm else return false
+  stall_ppm >= least.stall_ppm and figures.stalled_players >= least.players
+}
+
+// A loss is a wait that its viewer gave up on. An outage may cause those and no stall time at all.
+fn has_many_losses(figures: Figures, least: Thresholds) -> Bool {
+  losses = figures.stalls.ended_in_leaving + figures.startups.abandoned
+  waits = figures.stalls.count + figures.startups.count + figures.startups.abandoned
+  losses >= least.players and 4 * losses >= waits
 }
 
 // The points from number `first` up to, but not including, number `end`.
@@ -54,6 +65,12 @@ pub data Incident { from: Moment, to: Moment, figures: Figures, worst_device: Te
 // count of different players or a device's share.
 pub data PlayerWaits { device: Text, stalls: List<Stall>, starts: List<Start> }
 
+// When each wait began that the player gave up on.
+fn PlayerWaits.loss_times(self) -> List<Int> {
+  left = @stalls.filter(stall => stall.outcome is :left).map(stall => stall.at.ms())
+  left + @starts.filter(start => start.wait_ms is none).map(start => start.at_ms)
+}
+
 pub fn find_incidents(
   steps: Periods,
   points: [Point],
@@ -71,15 +88,18 @@ pub fn find_incidents(
   for run in runs { edges += [steps.edges[run.first], steps.edges[run.end]] }
   periods = Periods(edges, steps.step_ms)
   figures = figures_of_waits(periods, players)
-  worst = worst_devices(periods, players)
+  most_stalled = devices_with_most_stall_time(periods, players)
+  most_lost = devices_with_most_losses(periods, players)
 
   List.filled_by(runs.size, index => {
     Run { first, end } = runs[index]
+    is_stalling = points[first..end].any(point => has_much_stall_time(point.figures, least))
+    worst = if is_stalling { most_stalled[2 * index] } else { most_lost[2 * index] }
     Incident {
       from: Moment.from_ms(steps.edges[first]),
       to: Moment.from_ms(steps.edges[end]),
       figures: figures[2 * index].with_times(total_times(points[first..end])),
-      worst_device: worst[2 * index] else panic("a bad point has stall time"),
+      worst_device: worst else panic("a bad point has stall time or losses"),
     }
   })
 }
@@ -90,12 +110,35 @@ fn figures_of_waits(periods: Periods, players: [PlayerWaits]) -> List<Figures> {
   tally.figures()
 }
 
-fn worst_devices(periods: Periods, players: [PlayerWaits]) -> List<Text?> {
+fn devices_with_most_stall_time(periods: Periods, players: [PlayerWaits]) -> List<Text?> {
+  // There may be a million names, so only those of players that stalled are sorted.
   var names = Set<Text>()
-  for player in players { names.add(player.device) }
+  for player in players {
+    if not player.stalls.is_empty() { names.add(player.device) }
+  }
+
   var by_device = DeviceStalls(periods, names.keys())
-  for player in players { by_device.add(player.device, player.stalls) }
+  for player in players {
+    if not player.stalls.is_empty() { by_device.add(player.device, player.stalls) }
+  }
+
   by_device.worst_by_period()
+}
+
+// A tie goes by name, and a period with no losses has no such device.
+fn devices_with_most_losses(periods: Periods, players: [PlayerWaits]) -> List<Text?> {
+  var losses = List.filled(periods.count(), Map<Text, Int>())
+  for player in players {
+    for at_ms in player.loss_times() {
+      index = periods.index_of(at_ms) else continue
+      losses[index].increment(player.device)
+    }
+  }
+
+  losses.map(by_device => {
+    most = try by_device.entry_list().min_by(each => (-each.value, each.key[..]))
+    some(copy most.key)
+  })
 }
 
 fn total_times(points: [Point]) -> Times {
@@ -136,9 +179,9 @@ spec fn reaches(point: Point, least: Thresholds) -> Bool {
   waits = point.figures.amount(:stalls)
     + point.figures.amount(:startups)
     + point.figures.amount(:abandoned)
-  if least.stalled_players <= losses and waits <= 4 * losses { return true }
+  if least.players <= losses and waits <= 4 * losses { return true }
 
   point.figures.stall_ppm is some(ppm)
     and least.stall_ppm <= ppm
-    and least.stalled_players <= point.figures.stalled_players
+    and least.players <= point.figures.stalled_players
 }

@@ -772,7 +772,7 @@ fn expect_audience_by_device(path: Str, models: [ModelPlayer]) {
 }
 
 fn expect_quality(path: Str, models: [ModelPlayer], now_ms: Int) {
-  least = Thresholds { stall_ppm: 10_000, stalled_players: 1 }
+  least = Thresholds { stall_ppm: 10_000, players: 1 }
   expect engineer().get("{path}/quality?step_seconds=45&min_players=1").body
     == json.encode(model_quality(models, nine_oclock, nine_oclock + 300_000, 45_000, least, now_ms))
 }

@@ -327,14 +327,14 @@ fn model_devices(
 }
 
 fn ModelFigures.stalls_too_much(self, least: Thresholds) -> Bool {
-  @stall_ppm is some(ppm) and ppm >= least.stall_ppm and @stalled_players >= least.stalled_players
+  @stall_ppm is some(ppm) and ppm >= least.stall_ppm and @stalled_players >= least.players
 }
 
 fn ModelFigures.losses(self) -> Int { @stalls.ended_in_leaving + @startups.abandoned }
 
 fn ModelFigures.is_bad(self, least: Thresholds) -> Bool {
   waits = @stalls.count + @startups.count + @startups.abandoned
-  @stalls_too_much(least) or (@losses() >= least.stalled_players and @losses() >= waits.ceil_div(4))
+  @stalls_too_much(least) or (@losses() >= least.players and @losses() >= waits.ceil_div(4))
 }
 
 pub fn model_quality(

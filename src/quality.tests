@@ -31,7 +31,7 @@ test "the whole report agrees with a plain model" (seed: u64) {
   to_ms = from_ms + 1 + rng.below(30 * step_ms)
   least = Thresholds {
     stall_ppm: [1, 300_000, 500_000, 1_000_000][rng.below(4)],
-    stalled_players: 1 + rng.below(3) / 2,
+    players: 1 + rng.below(3) / 2,
   }
 
   scope = Scope { broadcast: "gala", device, now }
@@ -64,7 +64,7 @@ test "however a whole night is cut, its parts add up to the totals" (seed: u64) 
   // This is the shortest range that holds every event.
   times = state.events.all().values().map(event => Int(event.at_ms)).sorted()
   steps = Periods.steps(times[0], times[times.size - 1] + 1, 1000 * (1 + rng.below(90)))
-  least = Thresholds { stall_ppm: 1, stalled_players: 1 }
+  least = Thresholds { stall_ppm: 1, players: 1 }
   report = Quality.of(state, Scope { broadcast: "gala", device: none, now }, steps, least)
 
   expected = (
@@ -115,7 +115,7 @@ test "a minute in which a third of the viewers give up is an incident, however t
   }
 
   scope = Scope { broadcast: "gala", device: none, now: Moment.from_ms(900_000) }
-  least = Thresholds { stall_ppm: 1 + rng.below(1_000_000), stalled_players: lost_count }
+  least = Thresholds { stall_ppm: 1 + rng.below(1_000_000), players: lost_count }
   found = Quality.of(state, scope, Periods.steps(0, 180_000, 60_000), least).incidents
   expect found.map(each => (each.from.ms(), each.to.ms())) == [(60_000, 120_000)]
   expect found[0].worst_device == "tablet"

@@ -124,7 +124,7 @@ fn show_quality(
     CurveRange { from_ms, to_ms, step_ms } = curve.range(listing, max_quality_points)
 
     scope = Scope { broadcast, device: wanted.device, now }
-    least = Thresholds { stall_ppm: wanted.threshold_ppm, stalled_players: wanted.min_players }
+    least = Thresholds { stall_ppm: wanted.threshold_ppm, players: wanted.min_players }
     var report = Quality.of(state, scope, Periods.steps(from_ms, to_ms, step_ms), least)
     report.devices.truncate(wanted.limit)
     report
