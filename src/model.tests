@@ -26,9 +26,34 @@ pub data ModelSession {
 }
 
 pub fn model_sessions(posted: [Event]) -> List<ModelSession> {
-  var sessions = List<ModelSession>(), heard = List<Heard>(), began = 0
-  var is_stopped = posted.any(event => event.seq == 1)
+  var events = List<Event>()
   for event in one_for_each_number(posted) {
+    if events.last() is some(last) and event.seq - last.seq > 1 and may_guess_after(events) {
+      events.push(Event { ..event, kind: :buffer_ready })
+    }
+
+    events.push(event)
+  }
+
+  sessions_of(events)
+}
+
+// Whether a gap in the numbers after these events is read as a `buffer_ready`.
+fn may_guess_after(events: [Event]) -> Bool {
+  control = events.last_where(each => each.kind is :play | :end)?.kind
+  if control == :end or (control is none and events[0].seq == 1) { return false }
+  if events.last_where(each => each.kind is :seek | :buffer_ready | :end)?.kind == :seek {
+    return false
+  }
+
+  unpaused = events + [Event { ..events[events.size - 1], kind: :play }]
+  sessions_of(unpaused).last()?.last_activity != :seeking
+}
+
+fn sessions_of(events: [Event]) -> List<ModelSession> {
+  var sessions = List<ModelSession>(), heard = List<Heard>(), began = 0
+  var is_stopped = events.any(event => event.seq == 1)
+  for event in events {
     before_ms = sessions.last()?.last_ms
     at_ms = max(event.at_ms, heard.last()?.at_ms else 0)
     index = heard.size
