@@ -6,8 +6,9 @@ None.
 ## Rules that must always hold
 1. A session's starting, playing, paused, seeking and stalled milliseconds add up exactly to its
    length.
-2. Buffering right after a viewer's own seek never counts as a stall.
-3. The same events give the same totals in any order of arrival, however often they're sent.
+2. Buffering right after a viewer's own seek never counts as a stall, even with other events missing.
+3. The same events give the same totals in any order of arrival, however often they're sent. Once
+   missing events arrive, every answer is as if they had come in order.
 4. A session that falls silent is closed at its last event, and the silence counts as nothing.
 5. No player is counted as two viewers at the same moment.
 6. An event that was acknowledged isn't lost.
@@ -37,6 +38,8 @@ None.
   to have happened at that event's time, even after `end`.
 - Figures cover the events that have arrived, so a late one can change them: a late seek takes back
   a stall, and a late heartbeat joins two sessions. `missing_events` counts the gaps in the numbers.
+- The `buffer_ready` that's read into a gap does all that a real one would. After a silence, it's the
+  first event, so it begins a session, even if the event after the gap is `end`.
 - After a release that changes how events are read, stored sessions are rebuilt in the background.
   Until that's done, reports mix the old rules with the new.
 - If one number is given to two events, a known type is kept over an unknown one, whatever their

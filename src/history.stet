@@ -1,6 +1,6 @@
 // Rebuilds one player's sessions from its events.
 import server/store
-import ./event { Event, UnixMs }
+import ./event { Event, Seq, UnixMs }
 import ./playback { Playback, Seek }
 import ./session { Session }
 
@@ -16,6 +16,7 @@ pub type History {
   pub readonly stopped_ms: UnixMs = 0,  // the time of the latest event that's in no session
   // The player has sent `buffer_ready`, and no `buffer_empty`, `seek` or `end` since.
   pub readonly is_buffered: Bool = false,
+  pub readonly last_seq: Seq? = none,  // the latest event's number
 }
   claim not (@is_buffered and @seek is :under_way)
   claim @is_stopped or @stopped_ms <= (@sessions.last()?.last_ms else 0)
@@ -49,6 +50,21 @@ pub fn History.add(edit self, event: Event) {
     watched_ms(@sessions) == watched_ms(old @sessions) + event.at_ms - latest.last_ms
   }
 
+  // One of the missing events may have ended a wait, which would otherwise go on for good.
+  if @last_seq is some(last) and event.seq > last + 1 and @may_guess_buffer_ready() {
+    @apply(Event { ..event, kind: :buffer_ready })
+  }
+
+  @apply(event)
+  @last_seq = event.seq
+}
+
+// A wrong guess would preload a stopped player, or turn a seek's buffering into a stall.
+fn History.may_guess_buffer_ready(self) -> Bool {
+  not @is_stopped and @seek is not :under_way and @sessions.last()?.playback.wait != :seek
+}
+
+fn History.apply(edit self, event: Event) {
   at_ms = max(event.at_ms, @latest_ms())
   @seek = @seek.after(event.kind, at_ms)
   if event.kind is :buffer_ready { @is_buffered = true }

@@ -10,7 +10,11 @@ import ./state { Player }
 
 // What each version of the rules makes of the sample players below. When the rules change, raise
 // `rules_version` and add a line. Don't edit a line instead, or stored players won't be rebuilt.
-const fingerprints: List<(Int, Text)> = [(3, "822500b989d625dd"), (4, "18a92028cf223785")]
+const fingerprints: List<(Int, Text)> = [
+  (3, "822500b989d625dd"),
+  (4, "18a92028cf223785"),
+  (5, "2e5c3e87a9e4f5fe"),
+]
 
 test "a change to the players' rows needs a new rules_version, and a new line in fingerprints" {
   expect (rules_version, fingerprint()) == fingerprints[fingerprints.size - 1]
@@ -31,8 +35,8 @@ fn fingerprint() -> Text {
 // These patterns name every field, so a new one won't compile until it's in the fingerprint.
 fn player_text(player: Player) -> Text {
   Player { device, history, event_count, last_seq, next_seq, unknown_events } = player
-  History { sessions, is_stopped, seek, stopped_ms, is_buffered } = history
-  counts = (event_count, last_seq, next_seq, unknown_events)
+  History { sessions, is_stopped, seek, stopped_ms, is_buffered, last_seq: latest_seq } = history
+  counts = (event_count, last_seq, latest_seq else 0, next_seq, unknown_events)
   "{(device, counts, is_stopped, seek, stopped_ms, is_buffered, sessions.map(session_text))}"
 }
 
