@@ -1381,3 +1381,39 @@ test "a gap in the numbers doesn't preload a player that's waiting for play" {
     expect engineer().get(player_path(1)).text_at("sessions.0.first_event_at") == "{moment(5000)}"
   })
 }
+
+// The viewer pauses in a stall, and closes the player much later.
+fn paused_in_a_stall(fifth: Str) -> List<(Int, Str)> {
+  [
+    (0, "play"),
+    (1000, "buffer_ready"),
+    (5000, "buffer_empty"),
+    (5500, "pause"),
+    (6000, fifth),
+    (30_000, "heartbeat"),
+    (60_000, "end"),
+  ]
+}
+
+test "a viewer who pauses in a stall stayed, if the buffer fills" {
+  (fifth, outcome) = each(("buffer_ready", Outcome.stayed), ("heartbeat", Outcome.left))
+  with_short_gala(() => {
+    _ = post_in_order(1, paused_in_a_stall(fifth))
+    expect listed_stalls("") == [[stall_at(5000, 500, outcome)]]
+    expect gala_report("totals").int_at("stalls.ended_in_leaving") == Int(outcome is :left)
+  })
+}
+
+test "a stream that runs out as it ends isn't a stall" {
+  emptied: List<(Int, Str)> = [(0, "play"), (1000, "buffer_ready"), (60_000, "buffer_empty")]
+  with_short_gala(() => {
+    _ = post_in_order(1, emptied + [(60_000, "end")])
+    expect listed_stalls("").is_empty()
+    expect gala_report("totals").int_at("stalls.count") == 0
+    expect quality().int_at("overall.stalled_players") == 0
+
+    _ = post_in_order(2, emptied + [(60_001, "end")])
+    _ = post_in_order(3, emptied)
+    expect listed_stalls("") == [[stall_at(60_000, 1, :left)], [stall_at(60_000, 0, :left)]]
+  })
+}
