@@ -20,7 +20,8 @@ pub data ModelSession {
   moments: List<(Activity, Int)>,
   last_activity: Activity,
   needs_first_frame: Bool,
-  is_preloaded: Bool,  // Its first frame was ready before its `play`.
+  is_preloaded: Bool,        // Its first frame was ready before its `play`.
+  ends_ready: Bool = false,  // Its buffer is ready at its last event.
   kinds: List<Kind> = [],
   is_followed: Bool = false,  // The player was heard from again, after this session.
 }
@@ -83,6 +84,9 @@ fn sessions_of(events: [Event]) -> List<ModelSession> {
     session.last_ms = at_ms
     session.kinds.push(event.kind)
     session.last_activity = activity_after(heard, began)
+    session.ends_ready = heard.last_where(
+      each => each.kind is :buffer_ready | :buffer_empty | :seek
+    )?.kind == :buffer_ready
   }
 
   sessions
@@ -122,7 +126,7 @@ pub fn ModelSession.ms_in(self, wanted: Activity) -> Int {
 // The activities in order, without repeats, each with its length.
 fn ModelSession.story(self) -> List<(Activity, Int)> {
   var moments = @moments.filter(((_, ms)) => ms > 0), story = List<(Activity, Int)>()
-  moments.push((@last_activity, 0))
+  if not @kinds.has(:end) { moments.push((@last_activity, 0)) }
   for run in moments.chunks_by(((activity, _)) => activity) {
     story.push((run[0].0, run.sum(((_, ms)) => ms)))
   }
@@ -131,7 +135,7 @@ fn ModelSession.story(self) -> List<(Activity, Int)> {
 }
 
 pub fn ModelSession.ends_in_stall(self) -> Bool {
-  @story().last_where(((activity, _)) => activity is :stalled | :playing) is some((:stalled, _))
+  @stalls(0).any(stall => stall.outcome != :stayed)
 }
 
 fn ModelSession.got_first_frame(self) -> Bool { @is_preloaded or @kinds.has(:buffer_ready) }
@@ -145,7 +149,8 @@ pub fn ModelSession.stalls(self, now_ms: Int) -> List<Stall> {
   var found = List<Stall>()
   for index, (activity, ms) in story {
     if activity != :stalled { continue }
-    has_gone_on = story[index + 1..].any(((later, _)) => later is :stalled | :playing)
+    has_gone_on =
+      @ends_ready or story[index + 1..].any(((later, _)) => later is :stalled | :playing)
     found.push(Stall {
       at: Moment.from_ms(@first_ms + story[..index].sum(each => each.1)),
       ms,

@@ -10,6 +10,9 @@ pub type Outcome = stayed | left | undecided
 pub data Stall is Json { at: Moment, ms: Int, outcome: Outcome }
 
 pub fn stalls_in(session: Session, status: Status) -> List<Stall> {
+  // A stream that runs out as it ends isn't a stall.
+  claim every stall in result { stall.ms > 0 or not session.has_ended }
+
   claim result.map(stall => stall.period()) == periods_in(session)
   claim every stall in result { session.first_ms <= stall.at.ms() <= session.last_ms }
   claim if ends_in_stall(session) { result.size > 0 }
