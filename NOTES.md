@@ -59,8 +59,11 @@ None.
 - A seek before the first frame is part of starting. A pause isn't part of any wait, so a stall with
   a pause in the middle is two stalls.
 - A stall ended in leaving if it was the session's last, and the session closed, by `end` or by
-  silence, before the picture moved again. A pause or a seek in between doesn't change that.
-- A stall that takes no time isn't counted, unless it's the last that was heard in its session.
+  silence, before the picture moved again. A pause or a seek in between doesn't change that. But it's
+  `stayed` if the buffer is ready at the session's last event, even while paused. Ready means that no
+  `seek` or `buffer_empty` has followed the latest `buffer_ready`.
+- A stall that takes no time isn't counted, unless it's the last that was heard in its session, and no
+  `end` has closed that. One that isn't counted has no say in which stall was the session's last.
 - `startups.wait_ms` covers the sessions that reached a first frame. `times.starting_ms` also has the
   waits that were abandoned or are still going on.
 - A viewer is counted from their session's first millisecond up to, but not at, its last.

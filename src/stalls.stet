@@ -3,8 +3,9 @@ import json { Json }
 import ./history { History, Status }
 import ./session { Session, Span }
 
-// A viewer left in a stall if the session closed before the picture moved again. So that includes
-// one who paused or tried a seek first, as many players do by themselves when they're closed.
+// A viewer left in a stall if the session closed before the picture moved again, and its buffer
+// wasn't ready. So that includes one who paused or tried a seek first, as many players do by
+// themselves when they're closed.
 pub type Outcome = stayed | left | undecided
 
 pub data Stall is Json { at: Moment, ms: Int, outcome: Outcome }
@@ -45,13 +46,13 @@ pub fn stalls_in(session: Session, status: Status) -> List<Stall> {
   }
 
   // What began with the last event has no span yet, but it may be why nothing more was heard.
-  activity = session.playback.activity()
-  if activity is :stalled and session.spans.last()?.activity != :stalled {
+  is_stalled = session.playback.activity() is :stalled and not session.has_ended
+  if is_stalled and session.spans.last()?.activity != :stalled {
     stalls.push(Stall { at: Moment.from_ms(at_ms), ms: 0, outcome: :stayed })
     has_recovered = false
   }
 
-  if not has_recovered and activity is not :playing {
+  if not has_recovered and session.playback.wait is not :nothing {
     stalls[stalls.size - 1].outcome = if status is :open { :undecided } else { :left }
   }
 
@@ -96,9 +97,17 @@ pub spec fn periods(sessions: [Session]) -> [Period] {
 
 pub spec fn periods_in(session: Session) -> [Period] {
   spans = stalled_spans(session.first_ms, session.spans)
-  has_just_stalled =
-    session.playback.activity() is :stalled and session.spans.last()?.activity != :stalled
-  if has_just_stalled { spans + [Period { from_ms: session.last_ms, ms: 0 }] } else { spans }
+  if has_just_stalled(session) {
+    spans + [Period { from_ms: session.last_ms, ms: 0 }]
+  } else {
+    spans
+  }
+}
+
+spec fn has_just_stalled(session: Session) -> Bool {
+  session.playback.activity() is :stalled
+    and session.spans.last()?.activity != :stalled
+    and not session.has_ended
 }
 
 spec fn stalled_spans(first_ms: Int, spans: [Span]) -> [Period] {
@@ -109,10 +118,10 @@ spec fn stalled_spans(first_ms: Int, spans: [Span]) -> [Period] {
     + [Period { from_ms: first_ms + earlier.sum(each => each.ms), ms: last.ms }]
 }
 
-// Whether the picture hasn't moved since the session's last stall.
+// Whether the picture hasn't moved since the session's last stall, and still can't.
 pub spec fn ends_in_stall(session: Session) -> Bool {
-  activity = session.playback.activity()
-  activity is :stalled or (activity is not :playing and is_frozen_after(session.spans))
+  has_just_stalled(session)
+    or (session.playback.wait is not :nothing and is_frozen_after(session.spans))
 }
 
 spec fn is_frozen_after(spans: [Span]) -> Bool {

@@ -36,3 +36,18 @@ test "a viewer leaves in only the last of their stalls" {
 test "a buffer that empties in the same millisecond as a seek isn't a stall" {
   expect outcomes([(1000, :seek), (3000, :end)]) == []
 }
+
+test "a viewer left in the last stall that counts, even if they press play as they close" {
+  expect outcomes([(1200, :pause), (1500, :play), (1500, :end)]) == [(200, :left)]
+}
+
+test "a stall that takes no time counts if its end comes only after a silence" {
+  expect outcomes([(91_001, :end)]) == [(0, :left)]
+}
+
+test "a paused viewer's buffer has to be ready at the last event" {
+  refilled: List<(UnixMs, Kind)> = [(1200, :pause), (1500, :buffer_ready)]
+  expect outcomes(refilled) == [(200, :stayed)]
+  expect outcomes(refilled + [(1600, each(Kind.seek, Kind.buffer_empty)), (1700, :end)])
+    == [(200, :left)]
+}
