@@ -1417,3 +1417,76 @@ test "a stream that runs out as it ends isn't a stall" {
     expect listed_stalls("") == [[stall_at(60_000, 1, :left)], [stall_at(60_000, 0, :left)]]
   })
 }
+
+// The device wakes every two minutes, during one long stall.
+const dozing_stall: List<(Int, Str)> = [
+  (0, "play"),
+  (1000, "buffer_ready"),
+  (5000, "buffer_empty"),
+  (125_000, "heartbeat"),
+  (245_000, "heartbeat"),
+  (365_000, "heartbeat"),
+  (370_000, "buffer_ready"),
+  (400_000, "end"),
+]
+
+test "a stall that crosses silences counts once, and all of its time counts" {
+  with_past_gala(() => {
+    _ = editor().put("/broadcasts/gala", gala.replace("09:05", "09:07"))
+    _ = post_in_order(1, dozing_stall)
+    totals = gala_report("totals")
+    expect totals.int_at("sessions") == 4 and totals.int_at("times.stalled_ms") == 5000
+    expect totals.json_at("stalls") == `{"count":1,"longest_ms":0,"ended_in_leaving":1}`
+    expect listed_stalls("") == [[stall_at(5000, 0, :left)]]
+    expect column(engineer().get(player_path(1)), "sessions", "stalls.size") == ["1", "0", "0", "0"]
+
+    expect column(quality(), "points", "figures.stalled_players")
+      == ["1", "0", "0", "0", "0", "0", "1"]
+    expect figure_row(quality(), "points.6.figures") == "0 30000 0 5000 142857 0 0 1 0 null null"
+    expect incident_rows("min_players=1") == ["0 60000 0 1 tv", "360000 420000 142857 1 tv"]
+  })
+}
+
+test "a stall that begins after a silence counts" {
+  with_short_gala(() => {
+    _ = post_in_order(1, [
+      (0, "play"),
+      (1000, "buffer_ready"),
+      (200_000, "buffer_empty"),
+      (205_000, "end"),
+    ])
+    expect listed_stalls("") == [[stall_at(200_000, 5000, :left)]]
+  })
+}
+
+const slow_startup: List<(Int, Str)> = [(0, "play"), (100_000, "buffer_ready"), (130_000, "end")]
+
+test "a startup that crosses a silence counts once" {
+  given_up: List<(Int, Str)> = [
+    (0, "play"),
+    (30_000, "heartbeat"),
+    (200_000, "pause"),
+    (200_000, "end"),
+  ]
+  events = each(slow_startup, given_up)
+  with_short_gala(() => {
+    _ = post_in_order(1, events)
+    expect gala_report("totals").json_at("startups")
+      == `{"count":0,"wait_ms":0,"longest_wait_ms":0,"abandoned":1}`
+    expect column(engineer().get(player_path(1)), "sessions", "startup")
+      == ["waiting", "not_needed"]
+  })
+}
+
+test "a startup counts again if the first event after a silence is play" {
+  with_short_gala(() => {
+    _ = post_in_order(1, [
+      (0, "play"),
+      (200_000, "play"),
+      (203_000, "buffer_ready"),
+      (210_000, "end"),
+    ])
+    expect gala_report("totals").json_at("startups")
+      == `{"count":1,"wait_ms":3000,"longest_wait_ms":3000,"abandoned":1}`
+  })
+}
