@@ -20,7 +20,8 @@ pub data ModelSession {
   moments: List<(Activity, Int)>,
   last_activity: Activity,
   needs_first_frame: Bool,
-  is_preloaded: Bool,        // Its first frame was ready before its `play`.
+  is_preloaded: Bool,  // Its first frame was ready before its `play`.
+  has_old_stall: Bool,  // A stall was going on before its silence, and it didn't begin with `play`.
   ends_ready: Bool = false,  // Its buffer is ready at its last event.
   kinds: List<Kind> = [],
   is_followed: Bool = false,  // The player was heard from again, after this session.
@@ -74,7 +75,9 @@ fn sessions_of(events: [Event]) -> List<ModelSession> {
         moments: [],
         last_activity: :starting,
         needs_first_frame: starts_afresh
-          or not heard[began..index].any(each => each.kind == :buffer_ready),
+          or (event.kind == :play
+            and not heard[began..index].any(each => each.kind == :buffer_ready)),
+        has_old_stall: event.kind != :play and sessions.last()?.last_activity == :stalled,
         is_preloaded: starts_afresh and began < index,
       })
     }
@@ -148,7 +151,7 @@ pub fn ModelSession.stalls(self, now_ms: Int) -> List<Stall> {
   story = @story()
   var found = List<Stall>()
   for index, (activity, ms) in story {
-    if activity != :stalled { continue }
+    if activity != :stalled or (index == 0 and @has_old_stall) { continue }
     has_gone_on =
       @ends_ready or story[index + 1..].any(((later, _)) => later is :stalled | :playing)
     found.push(Stall {
