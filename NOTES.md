@@ -25,6 +25,7 @@ None.
 14. Every bad point is in exactly one incident, no other point is in any, and no two incidents touch.
 15. At every point, the `viewers` of all the devices' audience curves add up exactly to the whole
     curve's.
+16. A silence never makes one startup or stall count twice, unless the viewer presses play again.
 
 ## Other rules
 - Silence is over 90 seconds between two events, or since the last one, by the events' own times.
@@ -51,8 +52,11 @@ None.
 - An editor who asks for a device's curve gets 403, whether or not the device or the broadcast exists.
 - An open session is counted up to its last event, so the last 30 seconds of a live curve read low.
   `open_sessions` in the totals is the number who are watching now.
-- A player that's heard again after a silence begins a new session, in the state that it was in, and
-  with no new startup if it had shown a frame.
+- A player that's heard again after a silence begins a new session, in the state that it was in. Its
+  `startup` is `not_needed`, unless it has yet to show a frame and that event is `play`. That goes for a
+  startup that was paused too.
+- The rest of a stall after a silence adds nothing to `stalls.longest_ms`, and a pause in it still makes
+  a new stall. A pause or a ready buffer that takes no time splits no stall, even just after a silence.
 - A player that's waiting for `play` counts in `players`, `missing_events` and `unknown_events`. The
   `play` starts afresh, and remembers only whether the buffer is ready, and the viewer's latest seek.
 - While event 1 is missing, the first event that has arrived begins a session, whatever it is.

@@ -2,7 +2,7 @@
 // both, so a device is only looked at in the periods where one of its stalls begins or ends.
 import sorted { SortedMap }
 import ./periods { Change, Periods }
-import ./stalls { Stall }
+import ./viewing { Freeze }
 
 // A device's number is its place in `names`, so the lower number wins a tie.
 pub type DeviceStalls {
@@ -15,13 +15,13 @@ pub fn DeviceStalls.new(periods: Periods, devices: [Text]) -> DeviceStalls {
   DeviceStalls { periods, names: devices.sorted(), changes: List.filled(periods.count(), Map()) }
 }
 
-pub fn DeviceStalls.add(edit self, device: Str, stalls: [Stall]) {
+pub fn DeviceStalls.add(edit self, device: Str, freezes: [Freeze]) {
   number = @names.partition_point(name => name < device)
   if @names.get(number) != device { panic("the device is one of those that were named") }
 
-  for stall in stalls {
-    @note(number, stall.at.ms(), 1)
-    @note(number, stall.at.ms() + stall.ms, -1)
+  for freeze in freezes {
+    @note(number, freeze.at_ms, 1)
+    @note(number, freeze.at_ms + freeze.ms, -1)
   }
 }
 

@@ -1,5 +1,5 @@
-fn stall(from_ms: Int, to_ms: Int) -> Stall {
-  Stall { at: Moment.from_ms(from_ms), ms: to_ms - from_ms, outcome: :stayed }
+fn stall(from_ms: Int, to_ms: Int) -> Freeze {
+  Freeze { at_ms: from_ms, ms: to_ms - from_ms, outcome: :stayed }
 }
 
 test "a device can be the worst in a period where none of its stalls begins or ends" {

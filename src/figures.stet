@@ -3,9 +3,8 @@ import json { Json }
 import ./periods { Periods, TimeSpent }
 import ./playback { Activity }
 import ./session { Times }
-import ./stalls { Stall }
 import ./viewing {
-  Measure, Start, Stretch, Viewing, parts_add_up, stalls_begun, starts_begun, time_in,
+  Freeze, Measure, Start, Stretch, Viewing, parts_add_up, stalls_begun, starts_begun, time_in,
 }
 
 pub data StallFigures { count: Int = 0, ended_in_leaving: Int = 0 }
@@ -68,14 +67,14 @@ pub fn Tally.add(edit self, viewing: Viewing) {
   }
 
   count_time(edit @times, @periods, viewing.stretches)
-  @add_waits(viewing.stalls, viewing.starts)
+  @add_waits(viewing.freezes, viewing.starts)
 }
 
 // Counts one player's stalls and startups, and none of its time.
-pub fn Tally.add_waits(edit self, stalls: [Stall], starts: [Start]) {
-  count_stalls(edit @counts, @periods, stalls)
+pub fn Tally.add_waits(edit self, freezes: [Freeze], starts: [Start]) {
+  count_stalls(edit @counts, @periods, freezes)
   count_starts(edit @counts, @periods, starts)
-  count_stalled_player(edit @stalled_changes, @periods, stalls)
+  count_stalled_player(edit @stalled_changes, @periods, freezes)
 }
 
 fn count_time(edit times: List<TimeSpent>, periods: Periods, stretches: [Stretch]) {
@@ -94,21 +93,22 @@ fn count_time(edit times: List<TimeSpent>, periods: Periods, stretches: [Stretch
   }
 }
 
-fn count_stalls(edit counts: List<Counts>, periods: Periods, stalls: [Stall]) {
+fn count_stalls(edit counts: List<Counts>, periods: Periods, freezes: [Freeze]) {
   proved require counts.size == periods.edges.size - 1
   claim counts.size == old counts.size
   claim every measure: Measure {
     every i in 0..counts.size {
       counts[i].amount(measure)
         == (old counts)[i].amount(measure)
-          + stalls_begun(stalls, measure, periods.edges[i], periods.edges[i + 1])
+          + stalls_begun(freezes, measure, periods.edges[i], periods.edges[i + 1])
     }
   }
 
-  for stall in stalls {
-    index = periods.index_of(stall.at.ms()) else continue
+  for freeze in freezes {
+    outcome = freeze.outcome else continue
+    index = periods.index_of(freeze.at_ms) else continue
     counts[index].stalls.count += 1
-    if stall.outcome is :left { counts[index].stalls.ended_in_leaving += 1 }
+    if outcome is :left { counts[index].stalls.ended_in_leaving += 1 }
   }
 }
 
@@ -132,14 +132,14 @@ fn count_starts(edit counts: List<Counts>, periods: Periods, starts: [Start]) {
   }
 }
 
-// Counts one player in each period that any of its stalls reach. They have to be in order of time.
-fn count_stalled_player(edit changes: List<Int>, periods: Periods, stalls: [Stall]) {
+// Counts one player in each period that any of its freezes reach. They have to be in order of time.
+fn count_stalled_player(edit changes: List<Int>, periods: Periods, freezes: [Freeze]) {
   var counted_to_ms = periods.from_ms()
-  for stall in stalls {
+  for freeze in freezes {
     // A stall that took no time still counts where it began.
-    last_ms = stall.at.ms() + max(stall.ms - 1, 0)
+    last_ms = freeze.at_ms + max(freeze.ms - 1, 0)
     if last_ms < counted_to_ms { continue }
-    first = periods.index_of(max(stall.at.ms(), counted_to_ms)) else return
+    first = periods.index_of(max(freeze.at_ms, counted_to_ms)) else return
     changes[first] += 1
 
     last = periods.index_of(last_ms) else return

@@ -1,6 +1,6 @@
 // Rebuilds one player's sessions from its events.
 import server/store
-import ./event { Event, Seq, UnixMs }
+import ./event { Event, Kind, Seq, UnixMs }
 import ./playback { Playback, Seek }
 import ./session { Session }
 
@@ -72,7 +72,7 @@ fn History.apply(edit self, event: Event) {
 
   // Nothing came before event 1, so the viewer hasn't pressed play yet.
   if event.seq == 1 and @sessions.is_empty() { @is_stopped = true }
-  next = @session_begun_at(at_ms)
+  next = @session_begun_by(event.kind, at_ms)
 
   // Closing a player that has long been silent isn't another session.
   is_closed_late = event.kind is :end and next is not none and not @sessions.is_empty()
@@ -92,14 +92,17 @@ spec fn watched_ms(sessions: [Session]) -> Int {
 }
 
 // Returns none if an event at this time belongs to the latest session.
-fn History.session_begun_at(self, at_ms: UnixMs) -> Session? {
+fn History.session_begun_by(self, kind: Kind, at_ms: UnixMs) -> Session? {
   if @is_stopped and @is_buffered { return Session.preloaded(at_ms, @seek) }
   if @is_stopped { return Session.new(at_ms, Playback(@seek)) }
 
   // While event 1 is missing, whatever comes first begins a session, since that may be a `play`.
   latest = @sessions.last() else return Session.new(at_ms, Playback(@seek))
-  if is_silence(at_ms - latest.last_ms) { return Session.new(at_ms, latest.playback) }
-  none
+  if not is_silence(at_ms - latest.last_ms) { return none }
+
+  // A viewer who presses play is trying again, so a wait that's still going on counts anew.
+  if kind is :play { return Session.new(at_ms, latest.playback) }
+  Session.resumed(at_ms, latest.playback)
 }
 
 fn is_silence(gap_ms: Int) -> Bool { gap_ms > max_silence_ms }

@@ -138,8 +138,8 @@ test "one misdated event can lengthen a stall or erase it" {
   expect with_misdated(4, at_ms).sessions[0].times().stalled_ms == stalled_ms
 }
 
-test "a play that's dated long before the rest is a startup of its own" {
+test "a play that's dated long before the rest is an abandoned startup, and the only one" {
   history = with_misdated(0, 0)
   expect history.bounds() == [(0, 0), (1_001_000, 1_120_000)]
-  expect history.sessions.map(session => session.startup) == [:waiting, :done]
+  expect history.sessions.map(session => session.startup) == [:waiting, :not_needed]
 }

@@ -43,7 +43,7 @@ pub fn Quality.of(state: State, scope: Scope, steps: Periods, least: Thresholds)
     survey.add(player.device, viewing)
     waits.push(PlayerWaits {
       device: player.device,
-      stalls: viewing.stalls,
+      freezes: viewing.freezes,
       starts: viewing.starts,
     })
   }

@@ -6,7 +6,7 @@ import ./replay { stays_up_to_date }
 import ./state { database, Rebuild, State }
 
 // Raise this whenever the same stored events would give a player another row. A test checks that.
-const rules_version = 5
+const rules_version = 6
 
 // Posts wait for a round, so it ends at whichever of these it reaches first.
 const players_per_round = 100

@@ -14,6 +14,7 @@ const fingerprints: List<(Int, Text)> = [
   (3, "822500b989d625dd"),
   (4, "18a92028cf223785"),
   (5, "2e5c3e87a9e4f5fe"),
+  (6, "642fca647843bf2e"),
 ]
 
 test "a change to the players' rows needs a new rules_version, and a new line in fingerprints" {
@@ -41,9 +42,20 @@ fn player_text(player: Player) -> Text {
 }
 
 fn session_text(session: Session) -> Text {
-  Session { first_ms, last_ms, spans, playback, startup, quality_changes, has_ended } = session
+  Session {
+    first_ms,
+    last_ms,
+    spans,
+    playback,
+    startup,
+    quality_changes,
+    has_ended,
+    resumes_stall,
+  } = session
+
   Playback { is_paused, wait, seek } = playback
-  "{(first_ms, last_ms, spans, (is_paused, wait, seek), startup, quality_changes, has_ended)}"
+  flags = (has_ended, resumes_stall)
+  "{(first_ms, last_ms, spans, (is_paused, wait, seek), startup, quality_changes, flags)}"
 }
 
 // These fall on both sides of each limit in the rules, and one sets the clock back.

@@ -8,7 +8,7 @@ import ./playback { Activity, Playback, Seek }
 pub type SpanMs = Int where 1 <= it <= time.max_millis
 pub data Span { activity: Activity, ms: SpanMs }
 
-// A session that follows a silence has no startup, if the player already had its first frame.
+// A session that follows a silence has no startup, unless it's a `play` that wants a first frame.
 pub type Startup = waiting | done | not_needed
 
 pub type Session {
@@ -19,6 +19,8 @@ pub type Session {
   pub readonly startup: Startup,
   pub readonly quality_changes: Int = 0,
   pub readonly has_ended: Bool = false,  // The player said so, with an `end` event.
+  // If it begins stalled, that's the rest of a stall that belongs to an earlier session.
+  pub readonly resumes_stall: Bool = false,
 }
   claim @first_ms <= @last_ms
   claim @spans.sum(span => span.ms) == @last_ms - @first_ms
@@ -30,6 +32,12 @@ pub fn Session.new(at_ms: UnixMs, playback: Playback) -> Session {
   Session { first_ms: at_ms, last_ms: at_ms, playback, startup }
 }
 
+// A session that goes on after a silence. Any wait that it begins in has been counted already.
+pub fn Session.resumed(at_ms: UnixMs, playback: Playback) -> Session {
+  resumes_stall = playback.activity() is :stalled
+  Session { first_ms: at_ms, last_ms: at_ms, playback, startup: :not_needed, resumes_stall }
+}
+
 // A session whose first frame was ready before its `play`, so that its startup takes no time.
 pub fn Session.preloaded(at_ms: UnixMs, seek: Seek) -> Session {
   playback = Playback(seek).after(:buffer_ready, at_ms)
@@ -37,6 +45,12 @@ pub fn Session.preloaded(at_ms: UnixMs, seek: Seek) -> Session {
 }
 
 pub fn Session.length_ms(self) -> Int { @last_ms - @first_ms }
+
+// How long an earlier session's stall went on in this one.
+pub fn Session.resumed_stall_ms(self) -> Int {
+  first = @spans.first() else return 0
+  if @resumes_stall and first.activity is :stalled { first.ms } else { 0 }
+}
 
 // The event's number decides its place, so if it's dated too early, it just takes no time.
 pub fn Session.add(edit self, event: Event) {

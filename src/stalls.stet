@@ -32,11 +32,11 @@ pub fn stalls_in(session: Session, status: Status) -> List<Stall> {
   for at, span in session.spans {
     invariant at_ms == session.first_ms + session.spans[..at].sum(each => each.ms)
     invariant stalls.map(stall => stall.period())
-      == stalled_spans(session.first_ms, session.spans[..at])
+      == stalled_spans(session.first_ms, session.resumes_stall, session.spans[..at])
     invariant every stall in stalls { stall.outcome is :stayed }
-    invariant has_recovered == not is_frozen_after(session.spans[..at])
+    invariant has_recovered == not is_frozen_after(session.resumes_stall, session.spans[..at])
 
-    if span.activity is :stalled {
+    if span.activity is :stalled and not (session.resumes_stall and at == 0) {
       stalls.push(Stall { at: Moment.from_ms(at_ms), ms: span.ms, outcome: :stayed })
       has_recovered = false
     }
@@ -47,7 +47,13 @@ pub fn stalls_in(session: Session, status: Status) -> List<Stall> {
 
   // What began with the last event has no span yet, but it may be why nothing more was heard.
   is_stalled = session.playback.activity() is :stalled and not session.has_ended
-  if is_stalled and session.spans.last()?.activity != :stalled {
+  was_stalled = if session.spans.last() is some(last) {
+    last.activity is :stalled
+  } else {
+    session.resumes_stall
+  }
+
+  if is_stalled and not was_stalled {
     stalls.push(Stall { at: Moment.from_ms(at_ms), ms: 0, outcome: :stayed })
     has_recovered = false
   }
@@ -96,7 +102,7 @@ pub spec fn periods(sessions: [Session]) -> [Period] {
 }
 
 pub spec fn periods_in(session: Session) -> [Period] {
-  spans = stalled_spans(session.first_ms, session.spans)
+  spans = stalled_spans(session.first_ms, session.resumes_stall, session.spans)
   if has_just_stalled(session) {
     spans + [Period { from_ms: session.last_ms, ms: 0 }]
   } else {
@@ -108,24 +114,28 @@ spec fn has_just_stalled(session: Session) -> Bool {
   session.playback.activity() is :stalled
     and session.spans.last()?.activity != :stalled
     and not session.has_ended
+    and not (session.resumes_stall and session.spans.is_empty())
 }
 
-spec fn stalled_spans(first_ms: Int, spans: [Span]) -> [Period] {
+spec fn stalled_spans(first_ms: Int, resumes_stall: Bool, spans: [Span]) -> [Period] {
   last = spans.last() else return []
   earlier = spans[..spans.size - 1]
-  if last.activity is not :stalled { return stalled_spans(first_ms, earlier) }
-  stalled_spans(first_ms, earlier)
+  if resumes_stall and earlier.is_empty() { return [] }
+  if last.activity is not :stalled { return stalled_spans(first_ms, resumes_stall, earlier) }
+  stalled_spans(first_ms, resumes_stall, earlier)
     + [Period { from_ms: first_ms + earlier.sum(each => each.ms), ms: last.ms }]
 }
 
 // Whether the picture hasn't moved since the session's last stall, and still can't.
 pub spec fn ends_in_stall(session: Session) -> Bool {
   has_just_stalled(session)
-    or (session.playback.wait is not :nothing and is_frozen_after(session.spans))
+    or (session.playback.wait is not :nothing
+      and is_frozen_after(session.resumes_stall, session.spans))
 }
 
-spec fn is_frozen_after(spans: [Span]) -> Bool {
+spec fn is_frozen_after(resumes_stall: Bool, spans: [Span]) -> Bool {
   last = spans.last() else return false
+  if resumes_stall and spans.size == 1 { return false }
   last.activity is :stalled
-    or (last.activity is not :playing and is_frozen_after(spans[..spans.size - 1]))
+    or (last.activity is not :playing and is_frozen_after(resumes_stall, spans[..spans.size - 1]))
 }

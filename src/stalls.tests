@@ -51,3 +51,22 @@ test "a paused viewer's buffer has to be ready at the last event" {
   expect outcomes(refilled + [(1600, each(Kind.seek, Kind.buffer_empty)), (1700, :end)])
     == [(200, :left)]
 }
+
+// When each stall began, for a player that stalls at 1000 and is next heard after a silence.
+fn stall_times(later: [(UnixMs, Kind)]) -> List<Int> {
+  var events: List<(UnixMs, Kind)> = [(0, :play), (0, :buffer_ready), (1000, :buffer_empty)]
+  events.extend(later)
+  stalls_with(none, history_of(events), Moment.from_ms(900_000)).map(stall => stall.at.ms())
+}
+
+test "a stall counts again only if play is the first event after a silence" {
+  expect stall_times([(200_000, :play), (205_000, :end)]) == [1000, 200_000]
+  expect stall_times([(200_000, :heartbeat), (201_000, :play), (205_000, :end)]) == [1000]
+  expect stall_times([(200_000, :buffer_empty), (205_000, :end)]) == [1000]
+}
+
+test "after a silence, a stall is split by just what would have split it anyway" {
+  (stop, go) = each((Kind.pause, Kind.play), (Kind.buffer_ready, Kind.buffer_empty))
+  expect stall_times([(200_000, stop), (200_000, go), (205_000, :end)]) == [1000]
+  expect stall_times([(200_000, stop), (200_001, go), (205_000, :end)]) == [1000, 200_001]
+}

@@ -3,17 +3,20 @@ import ./history { History, Status }
 import ./periods { overlap_ms }
 import ./playback { Activity }
 import ./session { Session }
-import ./stalls { Stall, ends_in_stall, periods_in, stalls_in }
+import ./stalls { Outcome, ends_in_stall, periods_in, stalls_in }
 
 pub data Stretch { activity: Activity, from_ms: Int, to_ms: Int } where from_ms <= to_ms
 
 // A startup is dated by its session's beginning. It has no wait if it was abandoned.
 pub data Start { at_ms: Int, wait_ms: Int? }
 
+// A stall, or the rest of one that a silence cut. That has no outcome, and only its time counts.
+pub data Freeze { at_ms: Int, ms: Int, outcome: Outcome? }
+
 // Each list is in order of time.
 pub data Viewing {
   stretches: List<Stretch> = [],
-  stalls: List<Stall> = [],
+  freezes: List<Freeze> = [],
   starts: List<Start> = [],
 }
 
@@ -50,7 +53,7 @@ fn Viewing.add_session(edit self, session: Session, status: Status) {
   }
 
   add_stretches(edit @stretches, session)
-  @stalls.append(stalls_in(session, status))
+  add_freezes(edit @freezes, session, status)
 
   at_ms = session.first_ms
   match session.startup {
@@ -73,19 +76,31 @@ fn add_stretches(edit stretches: List<Stretch>, session: Session) {
   }
 }
 
+fn add_freezes(edit freezes: List<Freeze>, session: Session, status: Status) {
+  resumed_ms = session.resumed_stall_ms()
+  if resumed_ms > 0 {
+    freezes.push(Freeze { at_ms: session.first_ms, ms: resumed_ms, outcome: none })
+  }
+
+  for stall in stalls_in(session, status) {
+    freezes.push(Freeze { at_ms: stall.at.ms(), ms: stall.ms, outcome: stall.outcome })
+  }
+}
+
 // The figures that add up across periods and players. Only claims use this.
 pub type Measure = time(Activity) | stalls | stalls_left | startups | abandoned
 
 // What the player should add to a figure, for a period.
 pub spec fn Viewing.amount(self, measure: Measure, from_ms: Int, to_ms: Int) -> Int {
   if measure is :time(activity) { return time_in(@stretches, activity, from_ms, to_ms) }
-  stalls_begun(@stalls, measure, from_ms, to_ms) + starts_begun(@starts, measure, from_ms, to_ms)
+  stalls_begun(@freezes, measure, from_ms, to_ms) + starts_begun(@starts, measure, from_ms, to_ms)
 }
 
-pub spec fn stalls_begun(stalls: [Stall], measure: Measure, from_ms: Int, to_ms: Int) -> Int {
-  stalls.count(each => {
-    from_ms <= each.at.ms() < to_ms
-      and (measure is :stalls or (measure is :stalls_left and each.outcome is :left))
+pub spec fn stalls_begun(freezes: [Freeze], measure: Measure, from_ms: Int, to_ms: Int) -> Int {
+  freezes.count(each => {
+    from_ms <= each.at_ms < to_ms
+      and each.outcome is some(outcome)
+      and (measure is :stalls or (measure is :stalls_left and outcome is :left))
   })
 }
 

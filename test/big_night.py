@@ -129,7 +129,7 @@ def check_the_limits():
     quality = call("GET", "/broadcasts/limits/quality?step_seconds=86400&to=2052-04-23T18:00:00Z&min_players=1")
     assert len(quality["points"]) == 10_000 and len(quality["incidents"]) == 1
     assert quality["overall"]["times"] == limits["totals"]["times"]
-    assert quality["overall"]["startups"]["abandoned"] == MAX_SEQ
+    assert quality["overall"]["startups"]["abandoned"] == 1
 
 
 def check_a_flood():
