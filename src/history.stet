@@ -20,6 +20,7 @@ pub type History {
 }
   claim not (@is_buffered and @seek is :under_way)
   claim @is_stopped or @stopped_ms <= (@sessions.last()?.last_ms else 0)
+  claim @is_stopped or not (@sessions.last()?.has_ended else false)
 
   // A player is never in two sessions at once.
   claim every i in 1..@sessions.size { @sessions[i - 1].last_ms <= @sessions[i].first_ms }
@@ -61,7 +62,8 @@ pub fn History.add(edit self, event: Event) {
 
 // A wrong guess would preload a stopped player, or turn a seek's buffering into a stall.
 fn History.may_guess_buffer_ready(self) -> Bool {
-  not @is_stopped and @seek is not :under_way and @sessions.last()?.playback.wait != :seek
+  latest = @sessions.last() else return false
+  not @is_stopped and latest.playback.seek is not :under_way and latest.playback.wait is not :seek
 }
 
 fn History.apply(edit self, event: Event) {

@@ -77,12 +77,45 @@ fn add_stretches(edit stretches: List<Stretch>, session: Session) {
 }
 
 fn add_freezes(edit freezes: List<Freeze>, session: Session, status: Status) {
+  claim every measure: Measure {
+    every from_ms: Int {
+      every to_ms: Int {
+        if is_within(session, from_ms, to_ms) {
+          stalls_begun(freezes, measure, from_ms, to_ms)
+            == stalls_begun(old freezes, measure, from_ms, to_ms)
+              + if measure is :stalls | :stalls_left {
+                session_amount(session, status, measure)
+              } else {
+                0
+              }
+        }
+      }
+    }
+  }
+
   resumed_ms = session.resumed_stall_ms()
   if resumed_ms > 0 {
     freezes.push(Freeze { at_ms: session.first_ms, ms: resumed_ms, outcome: none })
   }
 
-  for stall in stalls_in(session, status) {
+  stalls = stalls_in(session, status)
+  for at, stall in stalls {
+    invariant every measure: Measure {
+      every from_ms: Int {
+        every to_ms: Int {
+          if is_within(session, from_ms, to_ms) {
+            stalls_begun(freezes, measure, from_ms, to_ms)
+              == stalls_begun(old freezes, measure, from_ms, to_ms)
+                + if measure is :stalls {
+                  at
+                } else {
+                  Int(measure is :stalls_left and at > 0 and stalls[at - 1].outcome is :left)
+                }
+          }
+        }
+      }
+    }
+
     freezes.push(Freeze { at_ms: stall.at.ms(), ms: stall.ms, outcome: stall.outcome })
   }
 }

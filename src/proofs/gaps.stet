@@ -42,8 +42,8 @@ pub fn gap_reads_as_buffer_ready(before: History, first: Event, second: Event) -
 
 // A seek has yet to land, or the player is buffering for one, paused or not.
 spec fn is_seeking(history: History) -> Bool {
-  history.seek is :under_way
-    or (history.sessions.last() is some(latest) and latest.playback.wait is :seek)
+  history.sessions.last() is some(latest)
+    and (latest.playback.seek is :under_way or latest.playback.wait is :seek)
 }
 
 spec fn reads_the_same(a: History, b: History) -> Bool {

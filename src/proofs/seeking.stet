@@ -4,6 +4,7 @@ import ../history { History }
 import ../stalls { Outcome, periods, periods_in, stalled_ms, stalls_with }
 import ../state { Player }
 import ../totals { Totals }
+import ./silence { add_counting_stalls }
 
 // Whatever came before the seek, and however long the buffering lasts, it adds nothing to the
 // reports. That's so at each point along the way too, since `later` can stop anywhere.
@@ -19,7 +20,7 @@ pub fn seek_causes_no_stall(
   claim result
 
   var at_seek = copy before
-  add(edit at_seek.history, seek)
+  add_counting_stalls(edit at_seek.history, seek)
   var after = copy at_seek
   add_all(edit after.history, seek.at_ms, later)
 
@@ -83,10 +84,6 @@ fn add_all(edit history: History, seek_ms: Int, later: [Event]) {
 fn add(edit history: History, event: Event) {
   claim if not is_stalled(old history) and not is_stalled(history) {
     has_same_stalls(history, old history)
-  }
-
-  claim if event.kind is :seek {
-    periods(history.sessions).size <= periods(old history.sessions).size
   }
 
   history.add(event)

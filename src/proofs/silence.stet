@@ -2,7 +2,7 @@
 import ../event { Event }
 import ../history { History }
 import ../session { Session }
-import ../stalls { stalls_with }
+import ../stalls { periods, periods_in, stalls_with }
 
 // Once a player has a session, no event but `play` adds a startup, however long after the last.
 pub fn only_play_adds_a_startup(before: History, event: Event) -> ProofOnly<Bool> {
@@ -19,14 +19,43 @@ spec fn startups(sessions: [Session]) -> Int {
   sessions.count(session => session.startup is not :not_needed)
 }
 
-// Apart from `play`, only a `buffer_empty` adds a stall, and only if none was going on.
+// Apart from `play`, only a `buffer_empty` can begin a stall, and only if none is going on.
+spec fn may_begin_stall(history: History, event: Event) -> Bool {
+  event.kind is :play
+    or (event.kind is :buffer_empty and history.sessions.last()?.playback.activity() != :stalled)
+}
+
+// No other event adds a stall, however long after the last.
 pub fn stall_counts_once(before: History, event: Event, now: Moment) -> Bool {
-  proved require event.kind is not :play
-  proved require event.kind is not :buffer_empty
-    or before.sessions.last()?.playback.activity() == :stalled
+  proved require not may_begin_stall(before, event)
   claim result
 
   var after = copy before
-  after.add(event)
+  add_counting_stalls(edit after, event)
   stalls_with(none, after, now).size <= stalls_with(none, before, now).size
+}
+
+// Just what `History.add` does, with what that means for the count of stalls.
+pub fn add_counting_stalls(edit history: History, event: Event) {
+  claim if not may_begin_stall(old history, event) {
+    periods(history.sessions).size <= periods(old history.sessions).size
+  }
+
+  spec before = history
+  history.add(event)
+
+  // The event either began a session that has no stall, or added none to the latest.
+  spec count = before.sessions.size
+  prove history.sessions.size == count + 1 or history.sessions.size == count
+  prove if history.sessions.size == count + 1 and not may_begin_stall(before, event) {
+    history.sessions[..count] == before.sessions and periods_in(history.sessions[count]).size == 0
+  }
+
+  prove if history.sessions.size == count and count > 0 {
+    history.sessions[..count - 1] == before.sessions[..count - 1]
+  }
+
+  prove if history.sessions.size == count and count > 0 and not may_begin_stall(before, event) {
+    periods_in(history.sessions[count - 1]).size <= periods_in(before.sessions[count - 1]).size
+  }
 }
