@@ -7,14 +7,15 @@ import server/scenarios {
   Reply, TestClient, anonymous, as_user, becomes_true, kill, move_clock, power_loss, start, wait,
 }
 import server/two_worlds
-import ./event { Event, Kind, PostedEvent }
-import ./examples { add_outdated_player, event_at, player_id, random_events }
+import ./event { Event, Kind, PostedEvent, UnixMs }
+import ./examples { add_outdated_player, event_at, history_of, player_id, random_events }
 import ./history { History }
 import ./incidents { Thresholds }
 import ./intake
 import ./model { ModelPlayer, model_curve, model_player, model_quality, model_totals }
 import ./stalls { Outcome, Stall }
 import ./state { Rebuild }
+import ./totals { Totals }
 
 with scenarios
 
@@ -338,11 +339,15 @@ test "a buffer that's lost before play has to be filled again" {
   })
 }
 
+fn events_of(sent: [(Int, Int, Str)]) -> List<Event> {
+  sent.map(
+    ((seq, ms, type_name)) => PostedEvent { seq, at_ms: nine_oclock + ms, type_name }.event()
+  )
+}
+
 // Stores `preloaded_viewing` as version 3 of the rules did, with a minute of playing.
 fn store_preloaded_player() {
-  events = preloaded_viewing.map(((seq, ms, type_name)) => {
-    PostedEvent { seq, at_ms: nine_oclock + ms, type_name }.event()
-  })
+  events = events_of(preloaded_viewing)
 
   with saved_state.Store = saved_state_disk.open(database) {
     database.change(rules.no_caller(), (state, _) => {
@@ -1488,5 +1493,79 @@ test "a startup counts again if the first event after a silence is play" {
     ])
     expect gala_report("totals").json_at("startups")
       == `{"count":1,"wait_ms":3000,"longest_wait_ms":3000,"abandoned":1}`
+  })
+}
+
+// Version 4 of the rules saw no gaps, and counted a wait anew after any silence, as `play` does
+// now.
+fn version_4_history(events: [Event]) -> History {
+  var timed = List<(UnixMs, Kind)>()
+  for event in events {
+    if timed.last() is some((ms, _)) and event.at_ms - ms > 90_000 {
+      timed.push((event.at_ms, :play))
+    }
+
+    timed.push((event.at_ms, event.kind))
+  }
+
+  history_of(timed)
+}
+
+fn version_4_players() -> List<List<(Int, Int, Str)>> {
+  [
+    numbered(one_second_stall).filter(((seq, _, _)) => seq != 4),
+    numbered(paused_in_a_stall("buffer_ready")),
+    numbered(dozing_stall),
+    numbered(slow_startup),
+  ]
+}
+
+fn store_version_4_players() {
+  with saved_state.Store = saved_state_disk.open(database) {
+    database.change(rules.no_caller(), (state, _) => {
+      var totals = Totals()
+      for number, sent in version_4_players() {
+        events = events_of(sent)
+        var player = intake.record(edit state, "gala", player_id(number), "tv", events).player
+        player.history = version_4_history(events)
+        totals.add_player(player, moment(600_000))
+        state.players.put(("gala", player_id(number)), player)
+      }
+
+      expect (totals.stalls.count, totals.stalls.longest_ms, totals.startups.count)
+        == (6, 80_000, 4)
+      state.rebuild = Rebuild { rules_version: 4 }
+    })
+  }
+}
+
+fn main_on_version_4_data() -> u8 {
+  store_version_4_players() catch _ { return 1 }
+  main()
+}
+
+test "players that version 4 stored get today's stalls and startups, with no further post" {
+  scenarios.run(main_on_version_4_data, settings: token_settings, () => {
+    _ = add_gala()
+    move_clock(10m)
+    expect becomes_true(1m, () => gala_report("totals").int_at("startups.count") == 3)
+    expect gala_report("totals").int_at("startups.abandoned") == 1
+    expect listed_stalls("") == [
+      [stall_at(10_000, 20_000, :stayed)],
+      [stall_at(5000, 500, :stayed)],
+      [stall_at(5000, 0, :left)],
+    ]
+
+    // Every answer is the one that the same events would get if they were posted now.
+    _ = editor().put("/broadcasts/fresh", gala)
+    for number, sent in version_4_players() {
+      path = "/broadcasts/fresh/players/{player_id(number)}"
+      _ = anonymous().post("{path}/events", json.encode(batch_of("tv", events_of(sent))))
+      expect engineer().get(player_path(number)).body == engineer().get(path).body
+    }
+
+    for name in ["totals", "devices", "audience", "quality?min_players=1&{range(0, 420_000)}"] {
+      expect gala_report(name).body == engineer().get("/broadcasts/fresh/{name}").body
+    }
   })
 }
