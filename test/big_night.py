@@ -132,6 +132,30 @@ def check_the_limits():
     assert quality["overall"]["startups"]["abandoned"] == 1
 
 
+def check_the_most_waits():
+    """Each player has as many silences or gaps as its numbers allow."""
+    register("waits")
+    dozing = numbered([(0, "play"), (1, "buffer_ready"), (2, "buffer_empty")]
+                      + [(i // 2 * 100_000 + i % 2, "heartbeat") for i in range(2, MAX_SEQ - 1)])
+    retrying = numbered([(i * 100_000, "play") for i in range(MAX_SEQ)])
+    lossy = numbered([(0, "play")] + [(i * 10, "heartbeat" if i % 4 else "buffer_empty") for i in range(1, MAX_SEQ)])[::2]
+    for player, (device, events) in enumerate([("dozing", dozing), ("retrying", retrying), ("lossy", lossy)]):
+        for first in range(0, len(events), MAX_BATCH):
+            address = f"198.19.{player}.{first // MAX_BATCH}"
+            post("waits", player, device, events[first:first + MAX_BATCH], address=address)
+
+    totals = {each["device"]: each["totals"] for each in reports("waits")["devices"]["devices"]}
+    assert totals["dozing"]["stalls"] == {"count": 1, "longest_ms": 0, "ended_in_leaving": 1}
+    assert totals["dozing"]["times"]["stalled_ms"] == MAX_SEQ // 2 - 2
+    assert totals["retrying"]["startups"]["abandoned"] == MAX_SEQ
+    assert totals["lossy"]["stalls"] == {"count": MAX_SEQ // 4 - 1, "longest_ms": 20, "ended_in_leaving": 0}
+
+    # By the second, each of the first hundred tries is an incident of its own.
+    query = "step_seconds=1&to=2024-12-06T20:46:40Z&min_players=1&device=retrying"
+    incidents = call("GET", f"/broadcasts/waits/quality?{query}")["incidents"]
+    assert [each["worst_device"] for each in incidents] == ["retrying"] * 100
+
+
 def check_a_flood():
     """Keeps dating the first event of the player with the most sessions earlier, in tiny posts."""
     path = f"/broadcasts/limits/players/{uuid.UUID(int=1)}/events"
@@ -197,6 +221,7 @@ try:
     server.kill()
     server.wait()
     server = start(STET_BEHIND_PROXY="http")  # so that each player can have its own address
+    check_the_most_waits()
     check_an_outage(20_000)
 finally:
     server.kill()
