@@ -1,7 +1,10 @@
 # Notes
 
 ## Open questions
-None.
+- Should the `buffer_ready` that's read into a gap count as the first event after a silence? The ticket
+  says to read the gap as if one came, but also that it's no event. Here it does all that a real one
+  would. So after a silence with numbers missing, a `play` doesn't count the startup again, and an `end`
+  gives a session of 0 ms.
 
 ## Rules that must always hold
 1. A session's starting, playing, paused, seeking and stalled milliseconds add up exactly to its
@@ -39,8 +42,6 @@ None.
   to have happened at that event's time, even after `end`.
 - Figures cover the events that have arrived, so a late one can change them: a late seek takes back
   a stall, and a late heartbeat joins two sessions. `missing_events` counts the gaps in the numbers.
-- The `buffer_ready` that's read into a gap does all that a real one would. After a silence, it's the
-  first event, so it begins a session, even if the event after the gap is `end`.
 - After a release that changes how events are read, stored sessions are rebuilt in the background.
   Until that's done, reports mix the old rules with the new.
 - If one number is given to two events, a known type is kept over an unknown one, whatever their
@@ -68,8 +69,8 @@ None.
   `seek` or `buffer_empty` has followed the latest `buffer_ready`.
 - A stall that takes no time isn't counted, unless it's the last that was heard in its session, and no
   `end` has closed that. One that isn't counted has no say in which stall was the session's last.
-- `startups.wait_ms` covers the sessions that reached a first frame. `times.starting_ms` also has the
-  waits that were abandoned or are still going on.
+- `startups.wait_ms` covers the completed startups. `times.starting_ms` also has the waits that were
+  abandoned or are still going on, and the rest of any that a silence cut.
 - A viewer is counted from their session's first millisecond up to, but not at, its last.
 - A broadcast's times only set the default range of its curve and its quality report. Its totals cover
   all of its events.

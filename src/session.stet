@@ -8,7 +8,7 @@ import ./playback { Activity, Playback, Seek }
 pub type SpanMs = Int where 1 <= it <= time.max_millis
 pub data Span { activity: Activity, ms: SpanMs }
 
-// A session that follows a silence has no startup, unless it's a `play` that wants a first frame.
+// A session that follows a silence has no startup, unless it begins with `play` and needs a frame.
 pub type Startup = waiting | done | not_needed
 
 pub type Session {

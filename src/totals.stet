@@ -7,10 +7,10 @@ import ./state { Player }
 import ./viewing { Measure, session_amount, whole_amount }
 
 pub data Startups {
-  count: Int = 0,  // the sessions that reached a first frame
+  count: Int = 0,  // those that reached a first frame
   wait_ms: Int = 0,
   longest_wait_ms: Int = 0,
-  abandoned: Int = 0,  // the sessions that closed without one
+  abandoned: Int = 0,  // those whose session closed without one
 }
 
 pub data Stalls { count: Int = 0, longest_ms: Int = 0, ended_in_leaving: Int = 0 }
