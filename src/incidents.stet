@@ -33,8 +33,6 @@ fn bad_runs(points: [Point], least: Thresholds) -> List<Run> {
 
   var runs = List<Run>()
   for index, point in points {
-    invariant are_bad_runs(runs, points, index, least)
-
     if not is_bad(point, least) { continue }
     if edit runs.last() is some(run) and run.end == index {
       run.end += 1

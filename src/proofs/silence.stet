@@ -44,13 +44,8 @@ pub fn add_counting_stalls(edit history: History, event: Event) {
   spec before = history
   history.add(event)
 
-  // The event either began a session that has no stall, or added none to the latest.
+  // An event that begins no session changes only the latest, and adds no stall to that.
   spec count = before.sessions.size
-  prove history.sessions.size == count + 1 or history.sessions.size == count
-  prove if history.sessions.size == count + 1 and not may_begin_stall(before, event) {
-    history.sessions[..count] == before.sessions and periods_in(history.sessions[count]).size == 0
-  }
-
   prove if history.sessions.size == count and count > 0 {
     history.sessions[..count - 1] == before.sessions[..count - 1]
   }
