@@ -1,11 +1,5 @@
 # Notes
 
-## Open questions
-- Should the `buffer_ready` that's read into a gap count as the first event after a silence? The ticket
-  says to read the gap as if one came, but also that it's no event. Here it does all that a real one
-  would. So after a silence with numbers missing, a `play` doesn't count the startup again, and an `end`
-  gives a session of 0 ms.
-
 ## Rules that must always hold
 1. A session's starting, playing, paused, seeking and stalled milliseconds add up exactly to its
    length.
@@ -53,9 +47,10 @@
 - An editor who asks for a device's curve gets 403, whether or not the device or the broadcast exists.
 - An open session is counted up to its last event, so the last 30 seconds of a live curve read low.
   `open_sessions` in the totals is the number who are watching now.
-- A player that's heard again after a silence begins a new session, in the state that it was in. Its
-  `startup` is `not_needed`, unless it has yet to show a frame and that event is `play`. That goes for a
-  startup that was paused too.
+- A player that's heard again after a silence begins a new session, in the state that it was in, unless
+  that event is `end`. Its `startup` is `not_needed`, unless it has yet to show a frame and that event
+  is `play`. That goes for a startup that was paused too.
+- The `buffer_ready` that's read into a gap does all that a real one would, also just after a silence.
 - The rest of a stall after a silence adds nothing to `stalls.longest_ms`, and a pause in it still makes
   a new stall. A pause or a ready buffer that takes no time splits no stall, even just after a silence.
 - A player that's waiting for `play` counts in `players`, `missing_events` and `unknown_events`. The
