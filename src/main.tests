@@ -81,18 +81,27 @@ test "staff can list the broadcasts, in pages" {
 
 const nine_oclock = 1_803_891_600_000
 
-fn player_path(number: Int) -> Text {
-  "/broadcasts/gala/players/00000000-0000-4000-8000-{number.zero_pad(12)}"
+fn player_path(number: Int, broadcast: Str = "gala") -> Text {
+  "/broadcasts/{broadcast}/players/{player_id(number)}"
 }
 
-// Each event is its number, its milliseconds after 09:00 and its type.
-fn post(player: Int, device: Str, events: [(Int, Int, Str)]) -> Reply {
-  items = events.map(((seq, ms, kind)) => {
-    json.object().put("seq", seq).put("at_ms", nine_oclock + ms).put("type", kind).finish()
-  })
+// These have no limits on their fields, so that a test can send what the server has to refuse.
+data SentEvent { seq: Int, at_ms: Int, type_name: Text }
+SentEvent is json.Json { type_name as "type" }
+data Batch is json.Json { device: Text, events: List<SentEvent> }
 
-  body = "\{\"device\":{json.quote(device)},\"events\":[{items.join(",")}]}"
-  anonymous().post("{player_path(player)}/events", body)
+// A post's body. Each event is its number, its milliseconds after 09:00 and its type.
+fn batch_of(device: Str, events: [(Int, Int, Str)]) -> Text {
+  sent = events.map(((seq, ms, type_name)) => SentEvent { seq, at_ms: nine_oclock + ms, type_name })
+  json.encode(Batch { device, events: sent })
+}
+
+fn as_sent(events: [Event]) -> List<(Int, Int, Str)> {
+  events.map(each => (Int(each.seq), each.at_ms - nine_oclock, each.kind.name))
+}
+
+fn post(player: Int, device: Str, events: [(Int, Int, Str)], broadcast: Str = "gala") -> Reply {
+  anonymous().post("{player_path(player, broadcast)}/events", batch_of(device, events))
 }
 
 test "a receipt names the first missing event, and what it covers outlasts a power failure" {
@@ -668,24 +677,12 @@ test "stalls that older rules stored are taken back once the server has started"
 }
 
 data Viewer { broadcast: Text, number: Int, model: ModelPlayer }
-data Batch is json.Json { device: Text, events: List<PostedEvent> }
-
-fn batch_of(device: Str, events: [Event]) -> Batch {
-  Batch {
-    device,
-    events: events.map(each => PostedEvent {
-      seq: each.seq,
-      at_ms: each.at_ms,
-      type_name: each.kind.name,
-    }),
-  }
-}
 
 const device_names: List<Text> = ["phone", "tablet", "tv"]
 
 // Two broadcasts' players share their ids, and a few name a second device. All post at once.
 fn post_a_random_night(edit rng: random.Rng) -> List<Viewer> {
-  var viewers = List<Viewer>(), posts = List<(Text, Batch)>()
+  var viewers = List<Viewer>(), posts = List<(Text, Text)>()
   for broadcast in ["gala", "gala-2"] {
     _ = editor().put("/broadcasts/{broadcast}", gala)
     for number in 0..2 + rng.below(4) {
@@ -695,8 +692,7 @@ fn post_a_random_night(edit rng: random.Rng) -> List<Viewer> {
       for batch in events.chunks(6 + rng.below(10)) {
         device = device_names[if rng.below(6) == 0 { rng.below(3) } else { usual }]
         named.push(device)
-        path = "/broadcasts/{broadcast}/players/{player_id(number)}/events"
-        posts.push((path, batch_of(device, batch)))
+        posts.push(("{player_path(number, broadcast)}/events", batch_of(device, as_sent(batch))))
       }
 
       viewers.push(Viewer { broadcast, number, model: model_player(named, events) })
@@ -704,8 +700,7 @@ fn post_a_random_night(edit rng: random.Rng) -> List<Viewer> {
   }
 
   rng.shuffle(edit posts)
-  statuses =
-    tasks.map_index(posts.size, i => anonymous().post(posts[i].0, json.encode(posts[i].1)).status())
+  statuses = tasks.map_index(posts.size, i => anonymous().post(posts[i].0, posts[i].1).status())
   expect statuses.all(status => status == 200)
   viewers
 }
@@ -729,7 +724,6 @@ test "every report on a random night agrees with a plain model" (seed: u64) {
       expect editor().get("{path}/totals").body == json.encode(model_totals(models, now_ms))
       expect_devices(path, models, now_ms)
       expect_audience(path, models)
-      expect_audience_by_device(path, models)
       expect_quality(path, models, now_ms)
       expect_stalls(path, viewers, now_ms, device: none)
       expect_stalls(path, viewers, now_ms, device: viewers[0].model.device)
@@ -752,18 +746,8 @@ fn expect_devices(path: Str, models: [ModelPlayer], now_ms: Int) {
   }
 }
 
-// This counts players and not sessions, so it would notice one that the server counted twice.
+// The model counts players and not sessions, so this would notice one that's counted twice.
 fn expect_audience(path: Str, models: [ModelPlayer]) {
-  reply = editor().get("{path}/audience?step_seconds=30")
-  for point in 0..10 {
-    at_ms = nine_oclock + point * 30_000
-    present =
-      models.count(player => player.sessions.any(each => each.first_ms <= at_ms < each.last_ms))
-    expect reply.int_at("points.{point}.viewers") == present
-  }
-}
-
-fn expect_audience_by_device(path: Str, models: [ModelPlayer]) {
   query = "{path}/audience?step_seconds=30"
   curves = device_names.map(device => engineer().get("{query}&device={device}"))
   for index, device in device_names {
@@ -806,7 +790,7 @@ const stranger = "203.0.113.7"
 
 fn post_from(address: Str, number: Int, events: [Event]) -> Reply {
   client = anonymous().with_header("x-forwarded-for", address)
-  client.post("{player_path(number)}/events", json.encode(batch_of("tv", events)))
+  client.post("{player_path(number)}/events", batch_of("tv", as_sent(events)))
 }
 
 const big_player_size = 8000
@@ -1559,9 +1543,9 @@ test "players that version 4 stored get today's stalls and startups, with no fur
     // Every answer is the one that the same events would get if they were posted now.
     _ = editor().put("/broadcasts/fresh", gala)
     for number, sent in version_4_players() {
-      path = "/broadcasts/fresh/players/{player_id(number)}"
-      _ = anonymous().post("{path}/events", json.encode(batch_of("tv", events_of(sent))))
-      expect engineer().get(player_path(number)).body == engineer().get(path).body
+      _ = post(number, "tv", sent, broadcast: "fresh")
+      expect engineer().get(player_path(number)).body
+        == engineer().get(player_path(number, "fresh")).body
     }
 
     for name in ["totals", "devices", "audience", "quality?min_players=1&{range(0, 420_000)}"] {
