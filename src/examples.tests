@@ -4,7 +4,7 @@ import uuid { Uuid }
 import ./event { Event, Kind, Seq, UnixMs }
 import ./history { History }
 import ./intake
-import ./state { State }
+import ./state { Player, State }
 
 pub fn event_at(seq: Seq, at_ms: UnixMs, kind: Kind) -> Event { Event { seq, at_ms, kind } }
 
@@ -16,6 +16,18 @@ pub fn history_of(events: [(UnixMs, Kind)]) -> History {
 
 pub fn player_id(number: Int) -> Uuid {
   uuid.parse("00000000-0000-4000-8000-{number.zero_pad(12)}") else panic("that's a UUID")
+}
+
+// Stores a player's events, with the history that older rules made of them.
+pub fn add_player_with_history(
+  edit state: State,
+  broadcast: Str,
+  number: Int,
+  events: [Event],
+  history: History,
+) {
+  player = intake.record(edit state, broadcast, player_id(number), "tv", events).player
+  state.players.put((broadcast, player_id(number)), Player { ..player, history })
 }
 
 // Stores a player as the first version of the rules did, which ignored its seek and saw a stall.
@@ -33,9 +45,8 @@ pub fn add_outdated_player(edit state: State, broadcast: Str, number: Int) {
 
   events =
     List.filled_by(timed.size, i => Event { seq: i + 1, at_ms: timed[i].0, kind: timed[i].1 })
-  var player = intake.record(edit state, broadcast, player_id(number), "tv", events).player
-  player.history = history_of(timed.filter(((_, kind)) => kind != :seek))
-  state.players.put((broadcast, player_id(number)), player)
+  history = history_of(timed.filter(((_, kind)) => kind != :seek))
+  add_player_with_history(edit state, broadcast, number, events, history)
 }
 
 // These fall on both sides of each limit in the rules, and some set the clock back.

@@ -8,13 +8,14 @@ import server/scenarios {
 }
 import server/two_worlds
 import ./event { Event, Kind, PostedEvent, UnixMs }
-import ./examples { add_outdated_player, event_at, history_of, player_id, random_events }
+import ./examples {
+  add_outdated_player, add_player_with_history, event_at, history_of, player_id, random_events,
+}
 import ./history { History }
 import ./incidents { Thresholds }
-import ./intake
 import ./model { ModelPlayer, model_curve, model_player, model_quality, model_totals }
 import ./stalls { Outcome, Stall }
-import ./state { Rebuild }
+import ./state { Rebuild, State }
 import ./totals { Totals }
 
 with scenarios
@@ -354,31 +355,46 @@ fn events_of(sent: [(Int, Int, Str)]) -> List<Event> {
   )
 }
 
-// Stores `preloaded_viewing` as version 3 of the rules did, with a minute of playing.
-fn store_preloaded_player() {
-  events = events_of(preloaded_viewing)
+type OldRules = version_1 | version_3 | version_4
 
+// Starts the server on players that were stored under older rules.
+fn with_old_players(old_rules: OldRules, scene: fn()) {
+  scenarios.run(() => main_on_old_players(old_rules), settings: token_settings, scene)
+}
+
+fn main_on_old_players(old_rules: OldRules) -> u8 {
+  store_old_players(old_rules) catch _ { return 1 }
+  main()
+}
+
+fn store_old_players(old_rules: OldRules) {
   with saved_state.Store = saved_state_disk.open(database) {
     database.change(rules.no_caller(), (state, _) => {
-      var player = intake.record(edit state, "gala", player_id(1), "tv", events).player
-
-      // Those rules read every player as today's do one whose event 1 is missing.
-      player.history = History()
-      for event in events { player.history.add(Event { ..event, seq: event.seq + 1 }) }
-      expect player.history.sessions[0].ms_in(:playing) == 60_000
-      state.players.put(("gala", player_id(1)), player)
-      state.rebuild = Rebuild { rules_version: 3 }
+      // A scene may restart the server, which then has to find what it saved.
+      if state.players.size() > 0 { return }
+      match old_rules {
+        :version_1 => add_version_1_players(edit state)
+        :version_3 => add_version_3_player(edit state)
+        :version_4 => add_version_4_players(edit state)
+      }
     })
   }
 }
 
-fn main_on_version_3_data() -> u8 {
-  store_preloaded_player() catch _ { return 1 }
-  main()
+// Version 3 of the rules saw a minute of playing in `preloaded_viewing`.
+fn add_version_3_player(edit state: State) {
+  // Those rules read every player as today's do one whose event 1 is missing.
+  events = events_of(preloaded_viewing)
+  var history = History()
+  for event in events { history.add(Event { ..event, seq: event.seq + 1 }) }
+  expect history.sessions[0].ms_in(:playing) == 60_000
+
+  add_player_with_history(edit state, "gala", 1, events, history)
+  state.rebuild = Rebuild { rules_version: 3 }
 }
 
 test "preloading that version 3 stored as playing is taken back, with no further post" {
-  scenarios.run(main_on_version_3_data, settings: token_settings, () => {
+  with_old_players(:version_3, () => {
     _ = add_gala()
     expect becomes_true(1m, () => gala_report("totals").int_at("times.playing_ms") == 10_000)
     expect_preloaded_viewing()
@@ -647,22 +663,12 @@ test "whatever fails, a player has to repeat only the posts that weren't acknowl
   })
 }
 
-fn store_outdated_players() {
-  with saved_state.Store = saved_state_disk.open(database) {
-    database.change(rules.no_caller(), (state, _) => {
-      if state.players.size() > 0 { return }
-      for number in 0..150 { add_outdated_player(edit state, "gala", number) }
-    })
-  }
-}
-
-fn main_on_outdated_data() -> u8 {
-  store_outdated_players() catch _ { return 1 }
-  main()
+fn add_version_1_players(edit state: State) {
+  for number in 0..150 { add_outdated_player(edit state, "gala", number) }
 }
 
 test "stalls that older rules stored are taken back once the server has started" {
-  scenarios.run(main_on_outdated_data, settings: token_settings, () => {
+  with_old_players(:version_1, () => {
     _ = add_gala()
     statuses = tasks.map_index(3, i => post(i * 70, "tv", [(9, 0, "heartbeat")]).status())
     expect statuses.all(status => status == 200)
@@ -1504,32 +1510,20 @@ fn version_4_players() -> List<List<(Int, Int, Str)>> {
   ]
 }
 
-fn store_version_4_players() {
-  with saved_state.Store = saved_state_disk.open(database) {
-    database.change(rules.no_caller(), (state, _) => {
-      var totals = Totals()
-      for number, sent in version_4_players() {
-        events = events_of(sent)
-        var player = intake.record(edit state, "gala", player_id(number), "tv", events).player
-        player.history = version_4_history(events)
-        totals.add_player(player, moment(600_000))
-        state.players.put(("gala", player_id(number)), player)
-      }
-
-      expect (totals.stalls.count, totals.stalls.longest_ms, totals.startups.count)
-        == (6, 80_000, 4)
-      state.rebuild = Rebuild { rules_version: 4 }
-    })
+fn add_version_4_players(edit state: State) {
+  for number, sent in version_4_players() {
+    events = events_of(sent)
+    add_player_with_history(edit state, "gala", number, events, version_4_history(events))
   }
-}
 
-fn main_on_version_4_data() -> u8 {
-  store_version_4_players() catch _ { return 1 }
-  main()
+  var totals = Totals()
+  for player in state.players.all().values() { totals.add_player(player, moment(600_000)) }
+  expect (totals.stalls.count, totals.stalls.longest_ms, totals.startups.count) == (6, 80_000, 4)
+  state.rebuild = Rebuild { rules_version: 4 }
 }
 
 test "players that version 4 stored get today's stalls and startups, with no further post" {
-  scenarios.run(main_on_version_4_data, settings: token_settings, () => {
+  with_old_players(:version_4, () => {
     _ = add_gala()
     move_clock(10m)
     expect becomes_true(1m, () => gala_report("totals").int_at("startups.count") == 3)
