@@ -1,7 +1,6 @@
-// With so few moments, stays often begin and end together, and on a point of the curve.
-type Tick = Int where 0 <= it <= 20
-type Step = Int where 1 <= it <= 8
+import ./examples { Step, Tick }
 
+// With so few moments, stays often begin and end together, and on a point of the curve.
 test "a curve agrees with a count of the viewers at each millisecond" (
   pairs: List<(Tick, Tick)>,
   from_ms: Tick,

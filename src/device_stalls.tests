@@ -1,3 +1,5 @@
+import ./examples { Step, Tick }
+
 fn stall(from_ms: Int, to_ms: Int) -> Freeze {
   Freeze { at_ms: from_ms, ms: to_ms - from_ms, outcome: :stayed }
 }
@@ -10,8 +12,6 @@ test "a device can be the worst in a period where none of its stalls begins or e
 }
 
 // With so few moments and devices, there are many ties.
-type Tick = Int where 0 <= it <= 20
-type Step = Int where 1 <= it <= 8
 type Name = tv | phone | tablet | laptop
 
 test "the worst devices agree with a count at each millisecond" (

@@ -6,6 +6,10 @@ import ./history { History }
 import ./intake
 import ./state { Player, State }
 
+// A generated moment, and a step between moments. With so few, they often coincide.
+pub type Tick = Int where 0 <= it <= 20
+pub type Step = Int where 1 <= it <= 8
+
 pub fn event_at(seq: Seq, at_ms: UnixMs, kind: Kind) -> Event { Event { seq, at_ms, kind } }
 
 pub fn history_of(events: [(UnixMs, Kind)]) -> History {

@@ -1,3 +1,5 @@
+import ./examples { Step, Tick }
+
 test "the last step stops at the end of the range" {
   expect Periods.steps(10, 40, 20).edges == [10, 30, 40]
   expect Periods.steps(10, 50, 20).edges == [10, 30, 50]
@@ -10,9 +12,6 @@ test "an edge belongs to the period that it begins" {
 }
 
 // With so few moments, stretches often begin and end on an edge, or outside the range.
-type Tick = Int where 0 <= it <= 20
-type Step = Int where 1 <= it <= 8
-
 test "the time in each period agrees with a count at each millisecond" (
   pairs: List<(Tick, Tick)>,
   step_ms: Step,

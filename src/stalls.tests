@@ -1,11 +1,15 @@
 import ./event { Kind, UnixMs }
 import ./examples { history_of }
 
-// The length and outcome of each stall, for a session that's playing at 0 and stalls at 1000.
+// A player that's playing at 0 and stalls at 1000, and then sends these events.
+fn after_a_stall(later: [(UnixMs, Kind)]) -> History {
+  opening: List<(UnixMs, Kind)> = [(0, :play), (0, :buffer_ready), (1000, :buffer_empty)]
+  history_of(opening + later)
+}
+
+// The length and outcome of each stall in that player's first session.
 fn outcomes(later: [(UnixMs, Kind)], now_ms: UnixMs = 10_000) -> List<(Int, Outcome)> {
-  var events: List<(UnixMs, Kind)> = [(0, :play), (0, :buffer_ready), (1000, :buffer_empty)]
-  events.extend(later)
-  history = history_of(events)
+  history = after_a_stall(later)
   stalls = stalls_in(history.sessions[0], history.status(0, Moment.from_ms(now_ms)))
   stalls.map(stall => (stall.ms, stall.outcome))
 }
@@ -52,11 +56,9 @@ test "a paused viewer's buffer has to be ready at the last event" {
     == [(200, :left)]
 }
 
-// When each stall began, for a player that stalls at 1000 and is next heard after a silence.
+// When each of that player's stalls began, in any session.
 fn stall_times(later: [(UnixMs, Kind)]) -> List<Int> {
-  var events: List<(UnixMs, Kind)> = [(0, :play), (0, :buffer_ready), (1000, :buffer_empty)]
-  events.extend(later)
-  stalls_with(none, history_of(events), Moment.from_ms(900_000)).map(stall => stall.at.ms())
+  stalls_with(none, after_a_stall(later), Moment.from_ms(900_000)).map(stall => stall.at.ms())
 }
 
 test "a stall counts again only if play is the first event after a silence" {
