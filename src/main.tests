@@ -4,7 +4,7 @@ import random
 import tasks
 import server/rules
 import server/scenarios {
-  Reply, TestClient, anonymous, as_user, becomes_true, kill, move_clock, power_loss, start, wait,
+  Reply, anonymous, becomes_true, kill, move_clock, power_loss, start, wait,
 }
 import server/two_worlds
 import ./event { Event, Kind, PostedEvent, UnixMs }
@@ -17,31 +17,19 @@ import ./model { ModelPlayer, model_curve, model_player, model_quality, model_to
 import ./stalls { Outcome, Stall }
 import ./state { Rebuild, State }
 import ./totals { Totals }
-
-with scenarios
-
-const editor_token = "editor-token-for-the-tests"
-const engineer_token = "engineer-token-for-the-tests"
-
-const token_settings: List<Text> = [
-  "EDITOR_TOKENS=aino:{editor_token}",
-  "ENGINEER_TOKENS=eero:{engineer_token}",
-]
-
-fn with_server(scene: fn()) { scenarios.run(main, settings: token_settings, scene) }
-
-fn with_token(name: Str, token: Str) -> TestClient {
-  as_user(name).with_header("authorization", "Bearer {token}")
+import ./scenes/helpers/reading {
+  column, compact, figure_row, figure_rows, gala_report, incident_rows, listed_stalls, quality,
+  stall_at, timelines,
+}
+import ./scenes/helpers/sending {
+  as_sent, batch_of, numbered, player_path, post, post_alike, post_in_order, post_without,
+}
+import ./scenes/helpers/serving {
+  add_gala, editor, engineer, gala, moment, nine_oclock, range, token_settings, with_past_gala,
+  with_server, with_short_gala, with_token,
 }
 
-fn editor() -> TestClient { with_token("aino", editor_token) }
-fn engineer() -> TestClient { with_token("eero", engineer_token) }
-
-// A scene's clock begins just after 09:00 on this day.
-const gala =
-  `{"title":"Linnan juhlat","starts_at":"2027-03-01T09:00:00Z","ends_at":"2027-03-01T09:05:00Z"}`
-
-fn add_gala() -> Reply { editor().put("/broadcasts/gala", gala) }
+with scenarios
 
 test "a broadcast survives a crash, and can be corrected" {
   with_server(() => {
@@ -78,31 +66,6 @@ test "staff can list the broadcasts, in pages" {
       and second.text_at("broadcasts.0.id") == "news"
     expect anonymous().get("/broadcasts").status() == 401
   })
-}
-
-const nine_oclock = 1_803_891_600_000
-
-fn player_path(number: Int, broadcast: Str = "gala") -> Text {
-  "/broadcasts/{broadcast}/players/{player_id(number)}"
-}
-
-// These have no limits on their fields, so that a test can send what the server has to refuse.
-data SentEvent { seq: Int, at_ms: Int, type_name: Text }
-SentEvent is json.Json { type_name as "type" }
-data Batch is json.Json { device: Text, events: List<SentEvent> }
-
-// A post's body. Each event is its number, its milliseconds after 09:00 and its type.
-fn batch_of(device: Str, events: [(Int, Int, Str)]) -> Text {
-  sent = events.map(((seq, ms, type_name)) => SentEvent { seq, at_ms: nine_oclock + ms, type_name })
-  json.encode(Batch { device, events: sent })
-}
-
-fn as_sent(events: [Event]) -> List<(Int, Int, Str)> {
-  events.map(each => (Int(each.seq), each.at_ms - nine_oclock, each.kind.name))
-}
-
-fn post(player: Int, device: Str, events: [(Int, Int, Str)], broadcast: Str = "gala") -> Reply {
-  anonymous().post("{player_path(player, broadcast)}/events", batch_of(device, events))
 }
 
 test "a receipt names the first missing event, and what it covers outlasts a power failure" {
@@ -200,24 +163,9 @@ test "no unknown type costs a player anything, wherever it comes" (name: Text, s
   })
 }
 
-fn gala_report(name: Str) -> Reply { engineer().get("/broadcasts/gala/{name}") }
-
 fn all_answers(player: Int) -> List<Text> {
   reports = ["totals", "devices", "audience?step_seconds=10", "stalls"]
   reports.map(name => gala_report(name).body) + [engineer().get(player_path(player)).body]
-}
-
-// Each of a player's sessions, as in "starting 400, playing 600".
-fn timelines(player: Int) -> List<Text> {
-  reply = engineer().get(player_path(player))
-  List.filled_by(reply.int_at("sessions.size"), index => {
-    spans = "sessions.{index}.timeline"
-    List
-      .filled_by(reply.int_at("{spans}.size"), at => {
-        "{reply.text_at("{spans}.{at}.state")} {reply.int_at("{spans}.{at}.ms")}"
-      })
-      .join(", ")
-  })
 }
 
 test "a player on any site can post, with fields of its own" {
@@ -227,23 +175,6 @@ test "a player on any site can post, with fields of its own" {
     page = anonymous().with_header("origin", "https://news.example")
     reply = page.post("{player_path(1)}/events", body)
     expect reply.status() == 200 and reply.header("access-control-allow-origin") == "*"
-  })
-}
-
-// Numbers the events from 1.
-fn numbered(events: [(Int, Str)]) -> List<(Int, Int, Str)> {
-  List.filled_by(events.size, i => (i + 1, events[i].0, events[i].1))
-}
-
-fn post_in_order(player: Int, events: [(Int, Str)], device: Str = "tv") -> Reply {
-  post(player, device, numbered(events))
-}
-
-fn with_past_gala(scene: fn()) {
-  with_server(() => {
-    _ = add_gala()
-    move_clock(10m)
-    scene()
   })
 }
 
@@ -446,8 +377,6 @@ test "an engineer sees a session, which closes when it falls silent" {
     expect engineer().get(player_path(9)).status() == 404
   })
 }
-
-fn compact(text: Str) -> Text { text.words().list().join("") }
 
 test "stalls are listed in pages, by outcome and by device" {
   with_server(() => {
@@ -869,17 +798,6 @@ test "no address gets more than its share of the store, whatever it has stored a
   })
 }
 
-fn moment(ms_after_nine: Int) -> Moment { Moment.from_ms(nine_oclock + ms_after_nine) }
-fn range(from_ms: Int, to_ms: Int) -> Text { "from={moment(from_ms)}&to={moment(to_ms)}" }
-
-// The gala is over, and lasted three minutes.
-fn with_short_gala(scene: fn()) {
-  with_past_gala(() => {
-    _ = editor().put("/broadcasts/gala", gala.replace("09:05", "09:03"))
-    scene()
-  })
-}
-
 // The first viewer sits out a stall, the second leaves in one, and the third buffers after a seek.
 fn post_a_rough_night() {
   post_all_but_the_seek()
@@ -915,14 +833,6 @@ fn post_all_but_the_seek() {
   ])
 }
 
-// Each listed player's stalls.
-fn listed_stalls(query: Str) -> List<List<Stall>> {
-  reply = gala_report("stalls?{query}")
-  List.filled_by(reply.int_at("players.size"), index => {
-    json.decode<List<Stall>>(reply.json_at("players.{index}.stalls"))
-  })
-}
-
 test "a range keeps the stalls that began in it, whole" {
   with_short_gala(() => {
     post_a_rough_night()
@@ -937,27 +847,6 @@ test "a range keeps the stalls that began in it, whole" {
       expect gala_report("stalls?{range(50_000, to_ms)}").status() == 400
     }
   })
-}
-
-fn quality(query: Str = "") -> Reply { gala_report("quality?{query}") }
-
-const figure_columns: List<Text> = [
-  "times.starting_ms", "times.playing_ms", "times.seeking_ms", "times.stalled_ms", "stall_ppm",
-  "stalls.count", "stalls.ended_in_leaving", "stalled_players", "startups.count",
-  "startups.median_wait_ms", "startups.p95_wait_ms",
-]
-
-// The figures at `path`, in the order of `figure_columns`.
-fn figure_row(reply: Reply, path: Str) -> Text {
-  figure_columns.map(name => reply.json_at("{path}.{name}")).join(" ")
-}
-
-fn figure_rows(reply: Reply, list: Str) -> List<Text> {
-  List.filled_by(reply.int_at("{list}.size"), i => figure_row(reply, "{list}.{i}.figures"))
-}
-
-fn column(reply: Reply, list: Str, field: Str) -> List<Text> {
-  List.filled_by(reply.int_at("{list}.size"), i => reply.text_at("{list}.{i}.{field}"))
 }
 
 fn expect_rough_night() {
@@ -1075,20 +964,6 @@ test "the quality report is for engineers, and has at most 10,000 points" {
   })
 }
 
-// Each incident's range, `stall_ppm`, `stalled_players` and worst device.
-fn incident_rows(query: Str) -> List<Text> {
-  reply = quality(query)
-  List.filled_by(reply.int_at("incidents.size"), index => {
-    path = "incidents.{index}"
-    times = ["from", "to"].map(name => {
-      "{json.decode<Moment>(reply.json_at("{path}.{name}")).ms() - nine_oclock}"
-    })
-
-    figures = ["stall_ppm", "stalled_players"].map(name => reply.json_at("{path}.figures.{name}"))
-    (times + figures + [reply.text_at("{path}.worst_device")]).join(" ")
-  })
-}
-
 test "an incident is a run of points that reach both thresholds" {
   with_short_gala(() => {
     post_a_rough_night()
@@ -1126,13 +1001,6 @@ test "by default, an incident takes ten stalled players and a hundredth of the t
 
     expect incident_rows("") == ["0 60000 10000 10 tv"]
   })
-}
-
-// The players from `first` on all send the same events.
-fn post_alike(first: Int, count: Int, device: Str, events: [(Int, Str)]) {
-  for player in first..first + count {
-    expect post_in_order(player, events, device).status() == 200
-  }
 }
 
 const calm_viewing: List<(Int, Str)> = [
@@ -1299,15 +1167,6 @@ test "a device's curve is for engineers, and editors keep the whole curve" {
       expect editor().get("{audience}{query}").body == gala_report("audience").body
     }
   })
-}
-
-// Posts all but the events with these numbers.
-fn post_without(player: Int, events: [(Int, Str)], missing: [Int]) -> Reply {
-  post(player, "tv", numbered(events).filter(((seq, _, _)) => not missing.has(seq)))
-}
-
-fn stall_at(ms_after_nine: Int, ms: Int, outcome: Outcome) -> Stall {
-  Stall { at: moment(ms_after_nine), ms, outcome }
 }
 
 const one_second_stall: List<(Int, Str)> = [
