@@ -21,6 +21,10 @@ import ./scenes/helpers/reading {
   column, compact, figure_row, figure_rows, gala_report, incident_rows, listed_stalls, quality,
   stall_at, timelines,
 }
+import ./scenes/helpers/samples {
+  dozing_stall, expect_preloaded_viewing, one_second_stall, paused_in_a_stall, post_a_night,
+  post_a_rough_night, post_all_but_the_seek, post_the_seek, preloaded_viewing, slow_startup,
+}
 import ./scenes/helpers/sending {
   as_sent, batch_of, numbered, player_path, post, post_alike, post_in_order, post_without,
 }
@@ -178,30 +182,6 @@ test "a player on any site can post, with fields of its own" {
   })
 }
 
-const preloaded_viewing: List<(Int, Int, Str)> = [
-  (1, 0, "buffer_ready"),
-  (2, 30_000, "heartbeat"),
-  (3, 50_000, "play"),
-  (4, 60_000, "end"),
-]
-
-fn expect_preloaded_viewing() {
-  expect timelines(1) == ["playing 10000"]
-  expect engineer().get(player_path(1)).text_at("sessions.0.first_event_at")
-    == "2027-03-01T09:00:50.000Z"
-  expect gala_report("totals").body == compact("""
-    \{"players":1,"sessions":1,"open_sessions":0,"length_ms":10000,
-      "times":\{"starting_ms":0,"playing_ms":10000,"paused_ms":0,"seeking_ms":0,"stalled_ms":0},
-      "startups":\{"count":1,"wait_ms":0,"longest_wait_ms":0,"abandoned":0},
-      "stalls":\{"count":0,"longest_ms":0,"ended_in_leaving":0},
-      "quality_changes":0,"missing_events":0,"unknown_events":0}
-    """)
-
-  expect gala_report("devices").json_at("devices.0.totals") == gala_report("totals").body
-  curve = gala_report("audience?step_seconds=10")
-  expect curve.int_at("points.4.viewers") == 0 and curve.int_at("points.5.viewers") == 1
-}
-
 test "a player that has preloaded is watching from play, with no startup wait" {
   with_past_gala(() => {
     _ = post(1, "tv", preloaded_viewing)
@@ -330,29 +310,6 @@ test "preloading that version 3 stored as playing is taken back, with no further
     expect becomes_true(1m, () => gala_report("totals").int_at("times.playing_ms") == 10_000)
     expect_preloaded_viewing()
   })
-}
-
-// Three viewers. The first ends normally, the second goes silent in a stall, and the third gives up
-// before the first frame.
-fn post_a_night() {
-  _ = add_gala()
-  _ = post(1, "phone", [
-    (1, 0, "play"),
-    (2, 1000, "buffer_ready"),
-    (3, 20_000, "buffer_empty"),
-    (4, 22_000, "buffer_ready"),
-    (5, 23_000, "quality_changed"),
-    (6, 70_000, "end"),
-  ])
-
-  _ = post(2, "tv", [
-    (1, 30_000, "play"),
-    (2, 33_000, "buffer_ready"),
-    (4, 60_000, "buffer_empty"),
-    (5, 65_000, "heartbeat"),
-  ])
-
-  _ = post(3, "tv", [(1, 40_000, "play"), (2, 48_000, "end")])
 }
 
 test "an engineer sees a session, which closes when it falls silent" {
@@ -798,41 +755,6 @@ test "no address gets more than its share of the store, whatever it has stored a
   })
 }
 
-// The first viewer sits out a stall, the second leaves in one, and the third buffers after a seek.
-fn post_a_rough_night() {
-  post_all_but_the_seek()
-  post_the_seek()
-}
-
-fn post_the_seek() { _ = post(3, "tv", [(3, 130_000, "seek")]) }
-
-fn post_all_but_the_seek() {
-  _ = post_in_order(1, [
-    (0, "play"),
-    (1000, "buffer_ready"),
-    (50_000, "buffer_empty"),
-    (70_000, "buffer_ready"),
-    (120_000, "heartbeat"),
-    (180_000, "end"),
-  ])
-
-  _ = post(2, "android", [
-    (1, 58_000, "play"),
-    (2, 62_000, "buffer_ready"),
-    (3, 90_000, "buffer_empty"),
-    (4, 130_000, "end"),
-  ])
-
-  _ = post(3, "tv", [
-    (1, 120_000, "play"),
-    (2, 122_000, "buffer_ready"),
-    (4, 131_000, "buffer_ready"),
-    (5, 132_000, "buffer_empty"),
-    (6, 135_000, "buffer_ready"),
-    (7, 150_000, "end"),
-  ])
-}
-
 test "a range keeps the stalls that began in it, whole" {
   with_short_gala(() => {
     post_a_rough_night()
@@ -1169,16 +1091,6 @@ test "a device's curve is for engineers, and editors keep the whole curve" {
   })
 }
 
-const one_second_stall: List<(Int, Str)> = [
-  (0, "play"),
-  (1000, "buffer_ready"),
-  (10_000, "buffer_empty"),
-  (11_000, "buffer_ready"),
-  (30_000, "heartbeat"),
-  (60_000, "heartbeat"),
-  (90_000, "end"),
-]
-
 test "a stall whose buffer_ready is missing lasts until the next event, or until that arrives" {
   with_short_gala(() => {
     expect post_without(1, one_second_stall, [4]).int_at("next_seq") == 4
@@ -1236,19 +1148,6 @@ test "a gap in the numbers doesn't preload a player that's waiting for play" {
   })
 }
 
-// The viewer pauses in a stall, and closes the player much later.
-fn paused_in_a_stall(fifth: Str) -> List<(Int, Str)> {
-  [
-    (0, "play"),
-    (1000, "buffer_ready"),
-    (5000, "buffer_empty"),
-    (5500, "pause"),
-    (6000, fifth),
-    (30_000, "heartbeat"),
-    (60_000, "end"),
-  ]
-}
-
 test "a viewer who pauses in a stall stayed, if the buffer fills" {
   (fifth, outcome) = each(("buffer_ready", Outcome.stayed), ("heartbeat", Outcome.left))
   with_short_gala(() => {
@@ -1271,18 +1170,6 @@ test "a stream that runs out as it ends isn't a stall" {
     expect listed_stalls("") == [[stall_at(60_000, 1, :left)], [stall_at(60_000, 0, :left)]]
   })
 }
-
-// The device wakes every two minutes, during one long stall.
-const dozing_stall: List<(Int, Str)> = [
-  (0, "play"),
-  (1000, "buffer_ready"),
-  (5000, "buffer_empty"),
-  (125_000, "heartbeat"),
-  (245_000, "heartbeat"),
-  (365_000, "heartbeat"),
-  (370_000, "buffer_ready"),
-  (400_000, "end"),
-]
 
 test "a stall that crosses silences counts once, and all of its time counts" {
   with_past_gala(() => {
@@ -1312,8 +1199,6 @@ test "a stall that begins after a silence counts" {
     expect listed_stalls("") == [[stall_at(200_000, 5000, :left)]]
   })
 }
-
-const slow_startup: List<(Int, Str)> = [(0, "play"), (100_000, "buffer_ready"), (130_000, "end")]
 
 test "a startup that crosses a silence counts once" {
   given_up: List<(Int, Str)> = [
