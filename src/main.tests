@@ -3,10 +3,7 @@ import json
 import random
 import tasks
 import server/rules
-import server/scenarios {
-  Reply, anonymous, becomes_true, kill, move_clock, power_loss, start, wait,
-}
-import server/two_worlds
+import server/scenarios { Reply, anonymous, becomes_true, move_clock, power_loss, start, wait }
 import ./event { Event, Kind, PostedEvent, UnixMs }
 import ./examples {
   add_outdated_player, add_player_with_history, event_at, history_of, player_id, random_events,
@@ -23,54 +20,18 @@ import ./scenes/helpers/reading {
 }
 import ./scenes/helpers/samples {
   dozing_stall, expect_preloaded_viewing, one_second_stall, paused_in_a_stall, post_a_night,
-  post_a_rough_night, post_all_but_the_seek, post_the_seek, preloaded_viewing, slow_startup,
+  post_a_night_on_two_devices, post_a_rough_night, post_all_but_the_seek, post_the_seek,
+  preloaded_viewing, slow_startup,
 }
 import ./scenes/helpers/sending {
   as_sent, batch_of, numbered, player_path, post, post_alike, post_in_order, post_without,
 }
 import ./scenes/helpers/serving {
   add_gala, editor, engineer, gala, moment, nine_oclock, range, token_settings, with_past_gala,
-  with_server, with_short_gala, with_token,
+  with_server, with_short_gala,
 }
 
 with scenarios
-
-test "a broadcast survives a crash, and can be corrected" {
-  with_server(() => {
-    expect add_gala().status() == 201
-    kill()
-    start([])
-    corrected = engineer().put("/broadcasts/gala", gala.replace("Linnan juhlat", "Jatkot"))
-    expect corrected.status() == 200 and corrected.text_at("title") == "Jatkot"
-  })
-}
-
-test "only staff can register a broadcast" {
-  with_server(() => {
-    expect anonymous().put("/broadcasts/gala", gala).status() == 401
-    expect with_token("eve", "a-token-that-nobody-has").put("/broadcasts/gala", gala).status()
-      == 401
-  })
-}
-
-test "a broadcast needs a plain id, a title and an end after its start" {
-  with_server(() => {
-    expect editor().put("/broadcasts/Gala!", gala).status() == 404
-    expect editor().put("/broadcasts/gala", gala.replace("Linnan juhlat", " ")).status() == 400
-    expect editor().put("/broadcasts/gala", gala.replace("09:05", "09:00")).status() == 400
-  })
-}
-
-test "staff can list the broadcasts, in pages" {
-  with_server(() => {
-    for id in ["news", "gala"] { _ = editor().put("/broadcasts/{id}", gala) }
-    first = editor().get("/broadcasts?limit=1")
-    second = editor().get("/broadcasts?limit=1&cursor={first.text_at("next")}")
-    expect first.text_at("broadcasts.0.id") == "gala"
-      and second.text_at("broadcasts.0.id") == "news"
-    expect anonymous().get("/broadcasts").status() == 401
-  })
-}
 
 test "a receipt names the first missing event, and what it covers outlasts a power failure" {
   with_server(() => {
@@ -352,81 +313,6 @@ test "stalls are listed in pages, by outcome and by device" {
   })
 }
 
-test "only engineers can see single viewers" {
-  with_server(() => {
-    post_a_night()
-    for path in [player_path(1), "/broadcasts/gala/stalls"] {
-      expect anonymous().get(path).status() == 401 and editor().get(path).status() == 403
-    }
-  })
-}
-
-test "the totals by device are for engineers, and editors keep the totals and the curve" {
-  with_server(() => {
-    post_a_night()
-    devices = "/broadcasts/gala/devices"
-    expect anonymous().get(devices).status() == 401
-    expect editor().get(devices).status() == 403
-    expect engineer().get(devices).status() == 200
-    for report in ["totals", "audience"] {
-      expect editor().get("/broadcasts/gala/{report}").status() == 200
-    }
-  })
-}
-
-fn post_a_stall(player: Int, device: Str = "tv") -> Reply {
-  post(player, device, [
-    (1, 0, "play"),
-    (2, 0, "buffer_ready"),
-    (3, 900, "buffer_empty"),
-    (4, 4000, "end"),
-  ])
-}
-
-test "a stranger can't tell that someone has watched, even from their own receipt" {
-  two_worlds.run(with_server, worlds => {
-    _ = add_gala()
-    _ = worlds.secretly(owner: engineer(), outsiders: [anonymous()], () => post_a_stall(1))
-    _ = post(2, "tv", [(1, 0, "play")])
-    worlds.also_get([player_path(1)])
-  })
-}
-
-// A player's id is its only credential, so a post does tell whoever has that (see NOTES.md).
-test "an editor can't tell from the reports which player a session was on" {
-  two_worlds.run(
-    with_server,
-    worlds => {
-      _ = add_gala()
-      _ = worlds.secretly_either(
-        owner: engineer(),
-        outsiders: [editor()],
-        () => post_a_stall(1),
-        () => post_a_stall(2),
-      )
-
-      worlds.also_get([player_path(1), player_path(2)])
-    },
-    except: ["POST /broadcasts/:broadcast/players/:id/events"],
-  )
-}
-
-// This tries every route, with the names of both devices in each input.
-test "only an engineer can tell which device a session was on" {
-  set_time_limit(120s)
-  two_worlds.run(with_server, worlds => {
-    _ = add_gala()
-    _ = post(1, "tv", [(1, 0, "play"), (2, 300, "end")])
-    _ = post(2, "phone", [(1, 0, "play"), (2, 500, "end")])
-    _ = worlds.secretly_either(
-      owner: engineer(),
-      outsiders: [editor(), anonymous()],
-      () => post_a_stall(3, "tv"),
-      () => post_a_stall(3, "phone"),
-    )
-  })
-}
-
 test "a broadcast's totals count a silent viewer as gone only once their session has closed" {
   with_server(() => {
     post_a_night()
@@ -454,22 +340,6 @@ test "devices are listed by stall time, the worst first" {
 
     worst = engineer().get("/broadcasts/gala/devices?limit=1")
     expect worst.int_at("devices.size") == 1 and worst.int_at("device_count") == 2
-  })
-}
-
-test "a report is for staff, and covers only its own broadcast" {
-  with_server(() => {
-    post_a_night()
-    _ = editor().put("/broadcasts/gal", gala)
-    expect editor().get("/broadcasts/gal/totals").int_at("players") == 0
-    expect engineer().get("/broadcasts/gal/devices").int_at("device_count") == 0
-    expect editor().get("/broadcasts/gal/audience").int_at("peak.viewers") == 0
-    for report in ["totals", "devices", "audience"] {
-      expect anonymous().get("/broadcasts/gala/{report}").status() == 401
-      expect engineer().get("/broadcasts/news/{report}").status() == 404
-      expect editor().get("/broadcasts/news/{report}").status()
-        == if report == "devices" { 403 } else { 404 }
-    }
   })
 }
 
@@ -969,27 +839,6 @@ test "viewers who never get a first frame are an incident, if they're a quarter 
   })
 }
 
-// Two viewers on tv and two on android. The whole audience peaks before the tv's does.
-fn post_a_night_on_two_devices() {
-  _ = post_in_order(1, [
-    (0, "play"),
-    (1000, "buffer_ready"),
-    (60_000, "heartbeat"),
-    (120_000, "heartbeat"),
-    (180_000, "end"),
-  ])
-
-  _ = post(2, "android", [
-    (1, 58_000, "play"),
-    (2, 62_000, "buffer_ready"),
-    (3, 90_000, "buffer_empty"),
-    (4, 130_000, "end"),
-  ])
-
-  _ = post_in_order(3, [(120_000, "play"), (122_000, "buffer_ready"), (150_000, "end")])
-  _ = post(4, "android", [(1, 70_000, "play"), (2, 71_000, "buffer_ready"), (3, 100_000, "end")])
-}
-
 // Each point is its milliseconds after 09:00, its `viewers` and its `peak_viewers`.
 fn expect_curve(query: Str, points: [(Int, Int, Int)], peak: Int, peak_ms: Int) {
   items = points.map(((ms, viewers, peak_viewers)) => {
@@ -1067,26 +916,6 @@ test "a device's curve is refused where the whole curve is" {
       reply = gala_report("audience?device=tv&{bad}")
       expect reply.status() == 400
       expect reply.text_at("error") == gala_report("audience?{bad}").text_at("error")
-    }
-  })
-}
-
-test "a device's curve is for engineers, and editors keep the whole curve" {
-  with_short_gala(() => {
-    post_a_night_on_two_devices()
-    audience = "/broadcasts/gala/audience"
-    expect anonymous().get("{audience}?device=tv").status() == 401
-    for path in [
-      "{audience}?device=tv",
-      "{audience}?device=nothing",
-      "/broadcasts/news/audience?device=tv",
-    ] {
-      reply = editor().get(path)
-      expect reply.status() == 403 and reply.text_at("error") == "forbidden"
-    }
-
-    for query in ["", "?device="] {
-      expect editor().get("{audience}{query}").body == gala_report("audience").body
     }
   })
 }

@@ -26,6 +26,27 @@ pub fn post_a_night() {
   _ = post(3, "tv", [(1, 40_000, "play"), (2, 48_000, "end")])
 }
 
+// Two viewers on tv and two on android. The whole audience peaks before the tv's does.
+pub fn post_a_night_on_two_devices() {
+  _ = post_in_order(1, [
+    (0, "play"),
+    (1000, "buffer_ready"),
+    (60_000, "heartbeat"),
+    (120_000, "heartbeat"),
+    (180_000, "end"),
+  ])
+
+  _ = post(2, "android", [
+    (1, 58_000, "play"),
+    (2, 62_000, "buffer_ready"),
+    (3, 90_000, "buffer_empty"),
+    (4, 130_000, "end"),
+  ])
+
+  _ = post_in_order(3, [(120_000, "play"), (122_000, "buffer_ready"), (150_000, "end")])
+  _ = post(4, "android", [(1, 70_000, "play"), (2, 71_000, "buffer_ready"), (3, 100_000, "end")])
+}
+
 // The first viewer sits out a stall, the second leaves in one, and the third buffers after a seek.
 pub fn post_a_rough_night() {
   post_all_but_the_seek()
