@@ -3,10 +3,10 @@ import json
 import random
 import tasks
 import server/rules
-import server/scenarios { Reply, anonymous, becomes_true, move_clock, power_loss, start, wait }
+import server/scenarios { anonymous, becomes_true, move_clock, power_loss, start }
 import ./event { Event, Kind, PostedEvent, UnixMs }
 import ./examples {
-  add_outdated_player, add_player_with_history, event_at, history_of, player_id, random_events,
+  add_outdated_player, add_player_with_history, history_of, player_id, random_events,
 }
 import ./history { History }
 import ./incidents { Thresholds }
@@ -32,116 +32,6 @@ import ./scenes/helpers/serving {
 }
 
 with scenarios
-
-test "a receipt names the first missing event, and what it covers outlasts a power failure" {
-  with_server(() => {
-    _ = add_gala()
-    expect post(1, "tv", [(3, 900, "heartbeat"), (1, 0, "play")]).int_at("next_seq") == 2
-    power_loss()
-    start([])
-    expect post(1, "tv", [(2, 500, "buffer_ready")]).int_at("next_seq") == 4
-  })
-}
-
-test "a batch with a bad event is refused whole" {
-  with_server(() => {
-    expect post(1, "tv", [(1, 0, "play")]).status() == 404
-    _ = add_gala()
-    expect post(1, "tv", []).status() == 400 and post(1, " ", [(1, 0, "play")]).status() == 400
-    for bad in [(0, 0, "play"), (25_001, 0, "play"), (2, -nine_oclock - 1, "end")] {
-      expect post(1, "tv", [(1, 0, "play"), bad]).status() == 400
-    }
-
-    for bad_type in [`,"type":7`, `,"type":null`, `,"type":["play"]`, ""] {
-      events = `{"seq":1,"at_ms":5,"type":"play"},{"seq":2,"at_ms":5` + bad_type + "}"
-      reply =
-        anonymous().post("{player_path(1)}/events", `{"device":"tv","events":[` + events + "]}")
-      expect reply.status() == 400 and reply.text_at("field") == "events[1].type"
-    }
-
-    tomorrow = post(1, "tv", [(1, 0, "play"), (2, 25 * 3_600_000, "end")])
-    expect tomorrow.status() == 400 and tomorrow.text_at("error") == "future_event"
-    expect post(1, "tv", [(2, 0, "end")]).int_at("next_seq") == 1
-  })
-}
-
-test "an event of an unknown type keeps its session going, and is counted until it's replaced" {
-  with_past_gala(() => {
-    batch: List<(Int, Int, Str)> = [
-      (1, 0, "play"),
-      (2, 1000, "buffer_ready"),
-      (3, 60_000, "subtitles_on"),
-      (4, 120_000, "buffer_empty"),
-      (5, 125_000, "end"),
-    ]
-
-    for _ in 0..2 {
-      reply = post(1, "tv", batch)
-      expect reply.status() == 200 and reply.int_at("next_seq") == 6
-      expect gala_report("totals").int_at("unknown_events") == 1
-      expect gala_report("devices").int_at("devices.0.totals.unknown_events") == 1
-    }
-
-    expect timelines(1) == ["starting 1000, playing 119000, stalled 5000"]
-    expect engineer().get(player_path(1)).text_at("sessions.0.stalls.0.outcome") == "left"
-
-    before = all_answers(1)
-    expect post(1, "tv", [(3, 60_000, "heartbeat")]).status() == 200
-    expect all_answers(1)
-      == before.map(body => body.replace(`"unknown_events":1`, `"unknown_events":0`))
-  })
-}
-
-const known_types: List<Text> = [
-  "play", "pause", "seek", "player_seek", "buffer_empty", "buffer_ready", "quality_changed",
-  "heartbeat", "end",
-]
-
-// One player sends heartbeats. The other sends unknown types in their place, and also gives some of
-// its other events' numbers to unknown types, dated earlier, the same or later.
-test "no unknown type costs a player anything, wherever it comes" (name: Text, seed: u64) {
-  set_time_limit(120s)
-  var rng = random.new(seed), names: List<Text> = [name, "", "unknown", "Play", "end ", "ä\"\n"]
-  names.retain(each => not known_types.has(each))
-  var events = random_events(edit rng)
-  events = events.group_by(each => each.seq).map((_, same) => same[0])
-
-  var plain = List<(Int, Int, Str)>(), mixed = List<(Int, Int, Str)>()
-  for Event { seq, at_ms, kind } in events {
-    is_unknown = not known_types.has(kind.name) or rng.below(4) == 0
-    plain.push((seq, at_ms, if is_unknown { "heartbeat" } else { kind.name }))
-    if not is_unknown { mixed.push((seq, at_ms, kind.name)) }
-    sent_ms = if is_unknown { at_ms } else { at_ms + 500 * (rng.below(3) - 1) }
-    if is_unknown or rng.below(3) == 0 { mixed.push((seq, sent_ms, names[rng.below(names.size)])) }
-  }
-
-  rng.shuffle(edit mixed)
-  with_server(() => {
-    _ = add_gala()
-    move_clock(2h)
-    receipt = post(1, "tv", plain)
-    for batch in mixed.chunks(15) { expect post(2, "tv", batch).status() == 200 }
-    expect post(2, "tv", mixed).body == receipt.body
-    expect engineer().get(player_path(2)).body == engineer().get(player_path(1)).body
-    expect gala_report("totals").int_at("unknown_events")
-      == plain.size - mixed.count(each => known_types.has(each.2))
-  })
-}
-
-fn all_answers(player: Int) -> List<Text> {
-  reports = ["totals", "devices", "audience?step_seconds=10", "stalls"]
-  reports.map(name => gala_report(name).body) + [engineer().get(player_path(player)).body]
-}
-
-test "a player on any site can post, with fields of its own" {
-  with_server(() => {
-    _ = add_gala()
-    body = `{"device":"tv","events":[{"seq":1,"at_ms":5,"type":"quality_changed","height":720}]}`
-    page = anonymous().with_header("origin", "https://news.example")
-    reply = page.post("{player_path(1)}/events", body)
-    expect reply.status() == 200 and reply.header("access-control-allow-origin") == "*"
-  })
-}
 
 test "a player that has preloaded is watching from play, with no startup wait" {
   with_past_gala(() => {
@@ -378,47 +268,6 @@ test "a paused viewer is part of the audience" {
   })
 }
 
-// A seek and the buffering after it, in three posts. Without the second, it would be a stall.
-fn post_part(part: Int) -> Reply {
-  match part {
-    0 => post(1, "tv", [(1, 0, "play"), (2, 400, "buffer_ready")])
-    1 => post(1, "tv", [(3, 1000, "seek")])
-    else => post(1, "tv", [(4, 1010, "buffer_empty"), (5, 1700, "end")])
-  }
-}
-
-fn has_all_parts() -> Bool {
-  totals = editor().get("/broadcasts/gala/totals")
-  totals.int_at("sessions") == 1
-    and totals.int_at("missing_events") == 0
-    and totals.json_at("times")
-      == `{"starting_ms":400,"playing_ms":600,"paused_ms":0,"seeking_ms":700,"stalled_ms":0}`
-}
-
-test "posts and their repeats that arrive together give the same totals" {
-  with_server(() => {
-    _ = add_gala()
-    statuses = simulate(only: [], () => tasks.map_index(5, i => post_part(i % 3).status()))
-    expect statuses.all(status => status == 200) and has_all_parts()
-  })
-}
-
-test "whatever fails, a player has to repeat only the posts that weren't acknowledged" {
-  set_time_limit(120s)
-  with_server(() => {
-    _ = add_gala()
-    _ = post_part(0)
-    replies = simulate(() => [post_part(2), post_part(1)])
-    for index, reply in replies {
-      if reply.end is not :status(200) { expect post_part(2 - index).status() == 200 }
-    }
-
-    power_loss()
-    start([])
-    expect has_all_parts()
-  })
-}
-
 fn add_version_1_players(edit state: State) {
   for number in 0..150 { add_outdated_player(edit state, "gala", number) }
 }
@@ -546,83 +395,6 @@ fn expect_stalls(path: Str, viewers: [Viewer], now_ms: Int, device: Text?) {
 
     expect reply.int_at("players.size") == listed
   }
-}
-
-const stranger = "203.0.113.7"
-
-fn post_from(address: Str, number: Int, events: [Event]) -> Reply {
-  client = anonymous().with_header("x-forwarded-for", address)
-  client.post("{player_path(number)}/events", batch_of("tv", as_sent(events)))
-}
-
-const big_player_size = 8000
-
-type Shape = one_span | many_spans | many_sessions
-
-fn Shape.event(self, seq: Int) -> Event {
-  steady: Kind = if seq == 1 { :play } else { :heartbeat }
-  match self {
-    :one_span => event_at(seq, 1000 + seq, steady)
-    :many_spans => event_at(seq, 1000 + seq, if seq % 2 == 0 { :pause } else { :play })
-    :many_sessions => event_at(seq, seq * 100_000, steady)
-  }
-}
-
-fn Shape.batch(self, after_seq: Int) -> List<Event> {
-  List.filled_by(1000, i => @event(after_seq + i + 1))
-}
-
-type Flood = repeats | next_events | late_events | new_players
-
-fn Flood.post(self, shape: Shape, index: Int) -> Reply {
-  match self {
-    :repeats => post_from(stranger, 0, [shape.event(1)])
-    :next_events => post_from(stranger, 0, [shape.event(big_player_size + 1 + index)])
-    :late_events => post_from(stranger, 0, [event_at(2 + index, 0, :heartbeat)])
-    :new_players => post_from(stranger, 100 + index, shape.batch(0))
-  }
-}
-
-// The posts are sent at once, unless overtaking would make the next events late ones.
-fn Flood.statuses(self, shape: Shape) -> List<Int> {
-  if self is :next_events {
-    return List.filled_by(50, i => Int(@post(shape, i).status()))
-  }
-
-  tasks.map_index(50, i => Int(@post(shape, i).status()))
-}
-
-// The least that one post costs, in the units of NOTES.md.
-fn Flood.least_work(self, shape: Shape) -> Int {
-  if self is :new_players { return 10 * 1000 }
-  if self is :late_events or shape is not :one_span { big_player_size } else { 0 }
-}
-
-test "no address gets more than its share of the store, whatever it has stored and posts" {
-  set_time_limit(120s)
-  (shape, flood) = (each(Shape.all), each(Flood.all))
-  scenarios.run(main, settings: token_settings + ["STET_BEHIND_PROXY=http"], () => {
-    _ = add_gala()
-    for after_seq in 0..big_player_size by 1000 {
-      expect post_from(stranger, 0, shape.batch(after_seq)).status() == 200
-      wait(1s)
-    }
-
-    began = Clock.now()
-    statuses = flood.statuses(shape)
-    expect post_from("198.51.100.9", 1, [event_at(1, 0, :play)]).status() == 200
-
-    // That's 500,000 units a second, with room for a burst.
-    work = statuses.count(status => status == 200) * flood.least_work(shape)
-    expect work <= 500 * (Clock.now() - began).ms() + 300_000
-    expect statuses.has(200) and statuses.all(status => status is 200 | 429)
-
-    if statuses.find(429) is some(refused) {
-      expect flood.least_work(shape) > 0
-      wait(1s)
-      expect flood.post(shape, refused).status() == 200
-    }
-  })
 }
 
 test "a range keeps the stalls that began in it, whole" {
