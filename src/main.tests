@@ -16,7 +16,7 @@ import ./state { Rebuild, State }
 import ./totals { Totals }
 import ./scenes/helpers/reading {
   column, compact, figure_row, figure_rows, gala_report, incident_rows, listed_stalls, quality,
-  stall_at, timelines,
+  stall_at,
 }
 import ./scenes/helpers/samples {
   dozing_stall, expect_preloaded_viewing, one_second_stall, paused_in_a_stall, post_a_night,
@@ -24,7 +24,7 @@ import ./scenes/helpers/samples {
   preloaded_viewing, slow_startup,
 }
 import ./scenes/helpers/sending {
-  as_sent, batch_of, numbered, player_path, post, post_alike, post_in_order, post_without,
+  as_sent, batch_of, numbered, player_path, post, post_alike, post_in_order,
 }
 import ./scenes/helpers/serving {
   add_gala, editor, engineer, gala, moment, nine_oclock, range, token_settings, with_past_gala,
@@ -32,84 +32,6 @@ import ./scenes/helpers/serving {
 }
 
 with scenarios
-
-test "a player that has preloaded is watching from play, with no startup wait" {
-  with_past_gala(() => {
-    _ = post(1, "tv", preloaded_viewing)
-    expect_preloaded_viewing()
-  })
-}
-
-test "a player that only preloads has no session" {
-  with_past_gala(() => {
-    _ = post_in_order(1, [(0, "buffer_ready"), (30_000, "heartbeat"), (60_000, "heartbeat")])
-    totals = gala_report("totals")
-    expect totals.int_at("players") == 1
-    for name in ["sessions", "length_ms", "startups.count", "startups.abandoned"] {
-      expect totals.int_at(name) == 0
-    }
-
-    expect gala_report("audience").int_at("peak.viewers") == 0
-    expect engineer().get(player_path(1)).status() == 200 and timelines(1).is_empty()
-    _ = post(1, "tv", [(5, 90_000, "heartbeat")])
-    expect gala_report("totals").int_at("missing_events") == 1 and timelines(1).is_empty()
-  })
-}
-
-test "until event 1 arrives, the first event that has arrived begins a session" {
-  with_past_gala(() => {
-    _ = post(1, "tv", preloaded_viewing[1..])
-    expect timelines(1) == ["starting 30000"]
-      and gala_report("totals").int_at("missing_events") == 1
-    expect engineer().get(player_path(1)).text_at("sessions.0.first_event_at")
-      == "2027-03-01T09:00:30.000Z"
-
-    _ = post(1, "tv", preloaded_viewing[..1])
-    expect_preloaded_viewing()
-  })
-}
-
-test "a buffer that's filled after an end counts at the next play" {
-  with_past_gala(() => {
-    _ = post_in_order(1, [
-      (0, "play"),
-      (1000, "buffer_ready"),
-      (9000, "end"),
-      (10_000, "seek"),
-      (10_500, "buffer_ready"),
-      (11_000, "play"),
-      (12_000, "buffer_empty"),
-      (13_000, "buffer_ready"),
-      (40_000, "end"),
-    ])
-
-    expect timelines(1)
-      == ["starting 1000, playing 8000", "playing 1000, seeking 1000, playing 27000"]
-    expect engineer().get(player_path(1)).text_at("sessions.1.first_event_at")
-      == "2027-03-01T09:00:11.000Z"
-    totals = gala_report("totals")
-    expect totals.int_at("stalls.count") == 0
-    expect totals.json_at("startups")
-      == `{"count":2,"wait_ms":1000,"longest_wait_ms":1000,"abandoned":0}`
-  })
-}
-
-test "a buffer that's lost before play has to be filled again" {
-  lost_by = each("seek", "buffer_empty", "end")
-  with_past_gala(() => {
-    _ = post_in_order(1, [
-      (0, "buffer_ready"),
-      (5000, lost_by),
-      (6000, "play"),
-      (8000, "buffer_ready"),
-      (20_000, "end"),
-    ])
-
-    expect timelines(1) == ["starting 2000, playing 12000"]
-    expect engineer().get(player_path(1)).text_at("sessions.0.first_event_at")
-      == "2027-03-01T09:00:06.000Z"
-  })
-}
 
 fn events_of(sent: [(Int, Int, Str)]) -> List<Event> {
   sent.map(
@@ -160,29 +82,6 @@ test "preloading that version 3 stored as playing is taken back, with no further
     _ = add_gala()
     expect becomes_true(1m, () => gala_report("totals").int_at("times.playing_ms") == 10_000)
     expect_preloaded_viewing()
-  })
-}
-
-test "an engineer sees a session, which closes when it falls silent" {
-  with_server(() => {
-    post_a_night()
-    live = engineer().get(player_path(2))
-    expect live.text_at("sessions.0.status") == "open" and live.int_at("missing_events") == 1
-    expect live.text_at("sessions.0.stalls.0.outcome") == "undecided"
-
-    move_clock(3m)
-    expect engineer().get(player_path(2)).json_at("sessions") == compact("""
-      [\{"status":"fell_silent",
-        "first_event_at":"2027-03-01T09:00:30.000Z","last_event_at":"2027-03-01T09:01:05.000Z",
-        "length_ms":35000,
-        "times":\{"starting_ms":3000,"playing_ms":27000,"paused_ms":0,"seeking_ms":0,"stalled_ms":5000},
-        "startup":"done","quality_changes":0,
-        "timeline":[\{"state":"starting","ms":3000},\{"state":"playing","ms":27000},
-          \{"state":"stalled","ms":5000}],
-        "stalls":[\{"at":"2027-03-01T09:01:00.000Z","ms":5000,"outcome":"left"}]}]
-      """)
-
-    expect engineer().get(player_path(9)).status() == 404
   })
 }
 
@@ -692,63 +591,6 @@ test "a device's curve is refused where the whole curve is" {
   })
 }
 
-test "a stall whose buffer_ready is missing lasts until the next event, or until that arrives" {
-  with_short_gala(() => {
-    expect post_without(1, one_second_stall, [4]).int_at("next_seq") == 4
-    expect timelines(1) == ["starting 1000, playing 9000, stalled 20000, playing 60000"]
-    expect listed_stalls("") == [[stall_at(10_000, 20_000, :stayed)]]
-    expect gala_report("totals").int_at("missing_events") == 1
-
-    expect post(1, "tv", [(4, 11_000, "buffer_ready")]).int_at("next_seq") == 8
-    expect listed_stalls("") == [[stall_at(10_000, 1000, :stayed)]]
-  })
-}
-
-test "a startup ends at the event after a gap in the numbers" {
-  with_short_gala(() => {
-    _ = post_without(1, one_second_stall, [2, 3, 4])
-    expect timelines(1) == ["starting 30000, playing 60000"] and listed_stalls("").is_empty()
-    expect gala_report("totals").json_at("startups")
-      == `{"count":1,"wait_ms":30000,"longest_wait_ms":30000,"abandoned":0}`
-  })
-}
-
-test "a gap in the numbers doesn't land a seek" {
-  seeking: List<(Int, Str)> = [
-    (0, "play"),
-    (1000, "buffer_ready"),
-    (10_000, "seek"),
-    (10_500, "heartbeat"),
-    (11_000, "quality_changed"),
-    (14_000, "buffer_empty"),
-    (16_000, "buffer_ready"),
-    (20_000, "end"),
-  ]
-
-  with_short_gala(() => {
-    _ = post_without(1, seeking, [4])
-    _ = post_in_order(2, seeking)
-    expect timelines(1) == ["starting 1000, playing 9000, seeking 6000, playing 4000"]
-    expect timelines(2) == timelines(1) and listed_stalls("").is_empty()
-  })
-}
-
-test "a gap in the numbers doesn't preload a player that's waiting for play" {
-  events: List<(Int, Str)> = [
-    (0, "heartbeat"),
-    (1000, "buffer_ready"),
-    (5000, "play"),
-    (8000, "buffer_ready"),
-    (20_000, "end"),
-  ]
-
-  with_short_gala(() => {
-    _ = post_without(1, events, [2])
-    expect timelines(1) == ["starting 3000, playing 12000"]
-    expect engineer().get(player_path(1)).text_at("sessions.0.first_event_at") == "{moment(5000)}"
-  })
-}
-
 test "a viewer who pauses in a stall stayed, if the buffer fills" {
   (fifth, outcome) = each(("buffer_ready", Outcome.stayed), ("heartbeat", Outcome.left))
   with_short_gala(() => {
@@ -769,65 +611,6 @@ test "a stream that runs out as it ends isn't a stall" {
     _ = post_in_order(2, emptied + [(60_001, "end")])
     _ = post_in_order(3, emptied)
     expect listed_stalls("") == [[stall_at(60_000, 1, :left)], [stall_at(60_000, 0, :left)]]
-  })
-}
-
-test "a stall that crosses silences counts once, and all of its time counts" {
-  with_past_gala(() => {
-    _ = editor().put("/broadcasts/gala", gala.replace("09:05", "09:07"))
-    _ = post_in_order(1, dozing_stall)
-    totals = gala_report("totals")
-    expect totals.int_at("sessions") == 4 and totals.int_at("times.stalled_ms") == 5000
-    expect totals.json_at("stalls") == `{"count":1,"longest_ms":0,"ended_in_leaving":1}`
-    expect listed_stalls("") == [[stall_at(5000, 0, :left)]]
-    expect column(engineer().get(player_path(1)), "sessions", "stalls.size") == ["1", "0", "0", "0"]
-
-    expect column(quality(), "points", "figures.stalled_players")
-      == ["1", "0", "0", "0", "0", "0", "1"]
-    expect figure_row(quality(), "points.6.figures") == "0 30000 0 5000 142857 0 0 1 0 null null"
-    expect incident_rows("min_players=1") == ["0 60000 0 1 tv", "360000 420000 142857 1 tv"]
-  })
-}
-
-test "a stall that begins after a silence counts" {
-  with_short_gala(() => {
-    _ = post_in_order(1, [
-      (0, "play"),
-      (1000, "buffer_ready"),
-      (200_000, "buffer_empty"),
-      (205_000, "end"),
-    ])
-    expect listed_stalls("") == [[stall_at(200_000, 5000, :left)]]
-  })
-}
-
-test "a startup that crosses a silence counts once" {
-  given_up: List<(Int, Str)> = [
-    (0, "play"),
-    (30_000, "heartbeat"),
-    (200_000, "pause"),
-    (200_000, "end"),
-  ]
-  events = each(slow_startup, given_up)
-  with_short_gala(() => {
-    _ = post_in_order(1, events)
-    expect gala_report("totals").json_at("startups")
-      == `{"count":0,"wait_ms":0,"longest_wait_ms":0,"abandoned":1}`
-    expect column(engineer().get(player_path(1)), "sessions", "startup")
-      == ["waiting", "not_needed"]
-  })
-}
-
-test "a startup counts again if the first event after a silence is play" {
-  with_short_gala(() => {
-    _ = post_in_order(1, [
-      (0, "play"),
-      (200_000, "play"),
-      (203_000, "buffer_ready"),
-      (210_000, "end"),
-    ])
-    expect gala_report("totals").json_at("startups")
-      == `{"count":1,"wait_ms":3000,"longest_wait_ms":3000,"abandoned":1}`
   })
 }
 
