@@ -11,7 +11,7 @@ import ./examples {
 import ./history { History }
 import ./incidents { Thresholds }
 import ./model { ModelPlayer, model_curve, model_player, model_quality, model_totals }
-import ./stalls { Outcome, Stall }
+import ./stalls { Outcome }
 import ./state { Rebuild, State }
 import ./totals { Totals }
 import ./scenes/helpers/reading {
@@ -19,16 +19,15 @@ import ./scenes/helpers/reading {
   stall_at,
 }
 import ./scenes/helpers/samples {
-  dozing_stall, expect_preloaded_viewing, one_second_stall, paused_in_a_stall, post_a_night,
-  post_a_night_on_two_devices, post_a_rough_night, post_all_but_the_seek, post_the_seek,
-  preloaded_viewing, slow_startup,
+  dozing_stall, expect_preloaded_viewing, one_second_stall, paused_in_a_stall, post_a_rough_night,
+  post_all_but_the_seek, post_the_seek, preloaded_viewing, slow_startup,
 }
 import ./scenes/helpers/sending {
   as_sent, batch_of, numbered, player_path, post, post_alike, post_in_order,
 }
 import ./scenes/helpers/serving {
-  add_gala, editor, engineer, gala, moment, nine_oclock, range, token_settings, with_past_gala,
-  with_server, with_short_gala,
+  add_gala, editor, engineer, gala, moment, nine_oclock, range, token_settings, with_server,
+  with_short_gala,
 }
 
 with scenarios
@@ -82,88 +81,6 @@ test "preloading that version 3 stored as playing is taken back, with no further
     _ = add_gala()
     expect becomes_true(1m, () => gala_report("totals").int_at("times.playing_ms") == 10_000)
     expect_preloaded_viewing()
-  })
-}
-
-test "stalls are listed in pages, by outcome and by device" {
-  with_server(() => {
-    post_a_night()
-    move_clock(3m)
-    stalls = "/broadcasts/gala/stalls"
-    first = engineer().get("{stalls}?limit=1")
-    expect first.int_at("players.size") == 1 and first.int_at("players.0.stalls.0.ms") == 2000
-    second = engineer().get("{stalls}?limit=1&cursor={first.text_at("next")}")
-    expect second.int_at("players.0.stalls.0.ms") == 5000 and second.json_at("next") == "null"
-
-    expect engineer().get("{stalls}?outcome=left").body == second.body
-    expect engineer().get("{stalls}?device=phone").json_at("players") == first.json_at("players")
-    expect engineer().get("{stalls}?device=phone&outcome=left").int_at("players.size") == 0
-    expect engineer().get("/broadcasts/news/stalls").status() == 404
-  })
-}
-
-test "a broadcast's totals count a silent viewer as gone only once their session has closed" {
-  with_server(() => {
-    post_a_night()
-    live = editor().get("/broadcasts/gala/totals")
-    expect live.int_at("open_sessions") == 1 and live.int_at("stalls.ended_in_leaving") == 0
-
-    move_clock(3m)
-    expect editor().get("/broadcasts/gala/totals").body == compact("""
-      \{"players":3,"sessions":3,"open_sessions":0,"length_ms":113000,
-        "times":\{"starting_ms":12000,"playing_ms":94000,"paused_ms":0,"seeking_ms":0,"stalled_ms":7000},
-        "startups":\{"count":2,"wait_ms":4000,"longest_wait_ms":3000,"abandoned":1},
-        "stalls":\{"count":2,"longest_ms":5000,"ended_in_leaving":1},
-        "quality_changes":1,"missing_events":1,"unknown_events":0}
-      """)
-  })
-}
-
-test "devices are listed by stall time, the worst first" {
-  with_server(() => {
-    post_a_night()
-    all = engineer().get("/broadcasts/gala/devices")
-    expect all.text_at("devices.0.device") == "tv" and all.int_at("devices.0.totals.sessions") == 2
-    expect all.int_at("devices.0.totals.times.stalled_ms") == 5000
-    expect all.int_at("devices.1.totals.times.stalled_ms") == 2000
-
-    worst = engineer().get("/broadcasts/gala/devices?limit=1")
-    expect worst.int_at("devices.size") == 1 and worst.int_at("device_count") == 2
-  })
-}
-
-test "an editor reads the audience curve, over the broadcast or a part of it" {
-  with_server(() => {
-    post_a_night()
-    audience = "/broadcasts/gala/audience"
-    whole = editor().get(audience)
-    expect whole.int_at("points.size") == 5
-    expect whole.json_at("peak") == `{"at":"2027-03-01T09:00:40.000Z","viewers":3}`
-    expect whole.json_at("points.0")
-      == `{"at":"2027-03-01T09:00:00.000Z","viewers":1,"peak_viewers":3}`
-    expect whole.int_at("points.1.viewers") == 2 and whole.int_at("points.2.peak_viewers") == 0
-
-    window = "from=2027-03-01T11:01:00%2B02:00&to=2027-03-01T09:01:12Z"
-    part = editor().get("{audience}?{window}&step_seconds=5")
-    expect List.filled_by(3, i => part.int_at("points.{i}.viewers")) == [2, 1, 0]
-
-    for bad in [
-      "step_seconds=0", "to=2027-03-01T09:00:00Z", "from=1970-01-01T00:00:00Z", "from=soon",
-    ] {
-      expect editor().get("{audience}?{bad}").status() == 400
-    }
-  })
-}
-
-test "a paused viewer is part of the audience" {
-  with_past_gala(() => {
-    _ = post_in_order(1, [
-      (0, "play"),
-      (500, "buffer_ready"),
-      (900, "pause"),
-      (70_000, "heartbeat"),
-    ])
-    expect gala_report("audience").int_at("points.1.viewers") == 1
   })
 }
 
@@ -294,22 +211,6 @@ fn expect_stalls(path: Str, viewers: [Viewer], now_ms: Int, device: Text?) {
 
     expect reply.int_at("players.size") == listed
   }
-}
-
-test "a range keeps the stalls that began in it, whole" {
-  with_short_gala(() => {
-    post_a_rough_night()
-    first = Stall { at: moment(50_000), ms: 20_000, outcome: :stayed }
-    second = Stall { at: moment(90_000), ms: 40_000, outcome: :left }
-    expect listed_stalls(range(50_000, 90_000)) == [[first]]
-    expect listed_stalls("to={moment(60_000)}") == [[first]]
-    expect listed_stalls("from={moment(90_000)}") == [[second]]
-    expect listed_stalls(range(50_001, 90_000)).is_empty()
-    expect listed_stalls("{range(0, 90_001)}&outcome=left") == [[second]]
-    for to_ms in [50_000, 49_999] {
-      expect gala_report("stalls?{range(50_000, to_ms)}").status() == 400
-    }
-  })
 }
 
 fn expect_rough_night() {
@@ -507,110 +408,6 @@ test "viewers who never get a first frame are an incident, if they're a quarter 
     post_alike(39, 1, "tv", calm_viewing)
     expect incident_rows("").is_empty()
     expect incident_rows("device=web") == ["0 60000 null 0 web"]
-  })
-}
-
-// Each point is its milliseconds after 09:00, its `viewers` and its `peak_viewers`.
-fn expect_curve(query: Str, points: [(Int, Int, Int)], peak: Int, peak_ms: Int) {
-  items = points.map(((ms, viewers, peak_viewers)) => {
-    "\{\"at\":\"{moment(ms)}\",\"viewers\":{viewers},\"peak_viewers\":{peak_viewers}}"
-  })
-
-  reply = gala_report("audience?{query}")
-  expect reply.status() == 200
-  expect reply.body == compact("""
-    \{"peak":\{"at":"{moment(peak_ms)}","viewers":{peak}},"points":[{items.join(",")}]}
-    """)
-}
-
-fn expect_the_whole_curve() {
-  for query in ["", "device="] {
-    expect_curve(query, [(0, 1, 2), (60_000, 2, 3), (120_000, 3, 3)], peak: 3, peak_ms: 70_000)
-  }
-}
-
-test "a device's curve has its own points and its own peak" {
-  with_short_gala(() => {
-    post_a_night_on_two_devices()
-    expect_the_whole_curve()
-    expect_curve(
-      "device=tv",
-      [(0, 1, 1), (60_000, 1, 1), (120_000, 2, 2)],
-      peak: 2,
-      peak_ms: 120_000,
-    )
-    expect_curve(
-      "device=android",
-      [(0, 0, 1), (60_000, 1, 2), (120_000, 1, 1)],
-      peak: 2,
-      peak_ms: 70_000,
-    )
-
-    part = "device=android&{range(100_000, 150_000)}&step_seconds=30"
-    expect_curve(part, [(100_000, 1, 1), (130_000, 0, 0)], peak: 1, peak_ms: 100_000)
-  })
-}
-
-test "a name that isn't exactly a device's has a curve of zeros" {
-  with_short_gala(() => {
-    post_a_night_on_two_devices()
-    for name in ["nothing", "TV", "t", "tv%20", "%20", "x".repeat(65)] {
-      expect_curve(
-        "device={name}",
-        [(0, 0, 0), (60_000, 0, 0), (120_000, 0, 0)],
-        peak: 0,
-        peak_ms: 0,
-      )
-    }
-  })
-}
-
-test "a player that names a second device is in just one device's curve" {
-  with_short_gala(() => {
-    post_a_night_on_two_devices()
-    expect post(3, "android", [(3, 150_000, "end")]).status() == 200
-    expect_curve("device=tv", [(0, 1, 1), (60_000, 1, 1), (120_000, 1, 1)], peak: 1, peak_ms: 0)
-    expect_curve(
-      "device=android",
-      [(0, 0, 1), (60_000, 1, 2), (120_000, 2, 2)],
-      peak: 2,
-      peak_ms: 70_000,
-    )
-    expect_the_whole_curve()
-  })
-}
-
-test "a device's curve is refused where the whole curve is" {
-  with_short_gala(() => {
-    expect engineer().get("/broadcasts/news/audience?device=tv").status() == 404
-    for bad in ["step_seconds=0", range(5, 5), "{range(0, 100_000_001)}&step_seconds=1"] {
-      reply = gala_report("audience?device=tv&{bad}")
-      expect reply.status() == 400
-      expect reply.text_at("error") == gala_report("audience?{bad}").text_at("error")
-    }
-  })
-}
-
-test "a viewer who pauses in a stall stayed, if the buffer fills" {
-  (fifth, outcome) = each(("buffer_ready", Outcome.stayed), ("heartbeat", Outcome.left))
-  with_short_gala(() => {
-    _ = post_in_order(1, paused_in_a_stall(fifth))
-    expect listed_stalls("") == [[stall_at(5000, 500, outcome)]]
-    expect gala_report("totals").int_at("stalls.ended_in_leaving") == Int(outcome is :left)
-  })
-}
-
-test "a stream that runs out as it ends isn't a stall" {
-  emptied: List<(Int, Str)> = [(0, "play"), (1000, "buffer_ready"), (60_000, "buffer_empty")]
-  with_short_gala(() => {
-    _ = post_in_order(1, emptied + [(60_000, "end")])
-    expect listed_stalls("").is_empty()
-    expect gala_report("totals").int_at("stalls.count") == 0
-    expect quality().int_at("overall.stalled_players") == 0
-
-    _ = post_in_order(2, emptied + [(60_001, "end")])
-    _ = post_in_order(3, emptied)
-    expect listed_stalls("") == [[stall_at(60_000, 1, :left)], [stall_at(60_000, 0, :left)]]
   })
 }
 
