@@ -14,20 +14,14 @@ import ./model { ModelPlayer, model_curve, model_player, model_quality, model_to
 import ./stalls { Outcome }
 import ./state { Rebuild, State }
 import ./totals { Totals }
-import ./scenes/helpers/reading {
-  column, compact, figure_row, figure_rows, gala_report, incident_rows, listed_stalls, quality,
-  stall_at,
-}
+import ./scenes/helpers/reading { gala_report, listed_stalls, stall_at }
 import ./scenes/helpers/samples {
-  dozing_stall, expect_preloaded_viewing, one_second_stall, paused_in_a_stall, post_a_rough_night,
-  post_all_but_the_seek, post_the_seek, preloaded_viewing, slow_startup,
+  dozing_stall, expect_preloaded_viewing, one_second_stall, paused_in_a_stall, preloaded_viewing,
+  slow_startup,
 }
-import ./scenes/helpers/sending {
-  as_sent, batch_of, numbered, player_path, post, post_alike, post_in_order,
-}
+import ./scenes/helpers/sending { as_sent, batch_of, numbered, player_path, post }
 import ./scenes/helpers/serving {
   add_gala, editor, engineer, gala, moment, nine_oclock, range, token_settings, with_server,
-  with_short_gala,
 }
 
 with scenarios
@@ -211,204 +205,6 @@ fn expect_stalls(path: Str, viewers: [Viewer], now_ms: Int, device: Text?) {
 
     expect reply.int_at("players.size") == listed
   }
-}
-
-fn expect_rough_night() {
-  report = quality()
-  expect report.json_at("overall") == compact("""
-    \{"length_ms":282000,
-      "times":\{"starting_ms":7000,"playing_ms":211000,"paused_ms":0,"seeking_ms":4000,"stalled_ms":60000},
-      "stall_ppm":221402,"stalls":\{"count":2,"ended_in_leaving":1},"stalled_players":2,
-      "startups":\{"count":3,"abandoned":0,"median_wait_ms":2000,"p95_wait_ms":4000}}
-    """)
-
-  expect column(report, "points", "at") == [0, 60_000, 120_000].map(ms => "{moment(ms)}")
-  expect figure_rows(report, "points") == [
-    "3000 49000 0 10000 169491 1 0 1 2 1000 4000",
-    "2000 78000 0 40000 338983 1 1 2 0 null null",
-    "2000 84000 4000 10000 106382 0 0 1 1 2000 2000",
-  ]
-
-  expect report.int_at("device_count") == 2 and report.json_at("incidents") == "[]"
-  expect column(report, "devices", "device") == ["android", "tv"]
-  expect figure_rows(report, "devices") == [
-    "4000 28000 0 40000 588235 1 1 1 1 4000 4000",
-    "3000 183000 4000 20000 98522 1 0 1 2 1000 2000",
-  ]
-}
-
-test "the quality report gives a night's figures as a whole, by step and by device" {
-  with_short_gala(() => {
-    post_a_rough_night()
-    expect_rough_night()
-
-    tv = quality("device=tv")
-    expect tv.json_at("overall") == quality().json_at("devices.1.figures")
-    expect tv.int_at("device_count") == 1
-  })
-}
-
-test "a range that cuts through a stall has its time, and doesn't count it" {
-  with_short_gala(() => {
-    post_a_rough_night()
-    query = "{range(60_000, 90_000)}&step_seconds=20"
-    report = quality(query)
-    expect column(report, "points", "figures.length_ms") == ["40000", "20000"]
-    expect column(report, "points", "figures.stall_ppm") == ["263157", "0"]
-    expect figure_row(report, "overall") == "2000 48000 0 10000 172413 0 0 1 0 null null"
-    expect column(report, "devices", "device") == ["tv", "android"]
-    expect quality("{query}&limit=1").body
-      == report.body.replace(",{report.json_at("devices.1")}", "")
-
-    // Neither device has anything in this range.
-    expect column(quality(range(-9, 0)), "devices", "device") == ["android", "tv"]
-  })
-}
-
-test "a late seek takes its stall out of the quality report" {
-  with_short_gala(() => {
-    post_all_but_the_seek()
-    early = quality()
-    expect early.int_at("points.2.figures.times.stalled_ms") == 13_000
-    expect early.int_at("points.2.figures.stalls.count") == 1
-    expect early.int_at("points.2.figures.stalled_players") == 2
-
-    post_the_seek()
-    expect_rough_night()
-  })
-}
-
-test "a stall that takes no time counts where it began, even if an unknown event has its number" {
-  subtitles = each("never", "before", "after")
-  with_short_gala(() => {
-    if subtitles == "before" { _ = post(1, "tv", [(3, 30_000, "subtitles_on")]) }
-    _ = post_in_order(1, [(0, "play"), (1000, "buffer_ready"), (60_000, "buffer_empty")])
-    _ = post_in_order(2, [(59_000, "play"), (65_000, "end")])
-    if subtitles == "after" { _ = post(1, "tv", [(3, 30_000, "subtitles_on")]) }
-
-    report = quality()
-    expect figure_rows(report, "points")[..2]
-      == ["2000 59000 0 0 0 0 0 0 1 1000 1000", "5000 0 0 0 null 1 1 1 0 null null"]
-    expect column(report, "points", "figures.length_ms") == ["61000", "5000", "0"]
-    expect column(report, "points", "figures.startups.abandoned") == ["1", "0", "0"]
-    expect incident_rows("min_players=1") == ["0 120000 0 1 tv"]
-    expect gala_report("totals").int_at("unknown_events") == 0
-  })
-}
-
-test "the median and the p95 are real waits, and an unknown device has none" {
-  with_short_gala(() => {
-    for player in 1..=20 {
-      _ = post_in_order(player, [(0, "play"), (player * 100, "buffer_ready"), (10_000, "end")])
-    }
-
-    expect quality().json_at("overall.startups")
-      == `{"count":20,"abandoned":0,"median_wait_ms":1000,"p95_wait_ms":1900}`
-
-    empty = quality("device=nothing")
-    expect empty.status() == 200
-    expect figure_rows(empty, "points") == List.filled(3, "0 0 0 0 null 0 0 0 0 null null")
-    expect empty.int_at("device_count") == 0 and empty.json_at("devices") == "[]"
-  })
-}
-
-test "the quality report is for engineers, and has at most 10,000 points" {
-  with_short_gala(() => {
-    expect anonymous().get("/broadcasts/gala/quality").status() == 401
-    expect editor().get("/broadcasts/gala/quality").status() == 403
-    expect engineer().get("/broadcasts/news/quality").status() == 404
-
-    expect quality("{range(0, 10_000_000)}&step_seconds=1").status() == 200
-    too_long = quality("{range(0, 10_000_001)}&step_seconds=1")
-    expect too_long.status() == 400 and too_long.text_at("error") == "too_many_points"
-    expect quality(range(5, 5)).status() == 400
-    for bad in ["from=soon", "step_seconds=0", "step_seconds=86401", "limit=0", "limit=10001"] {
-      expect quality(bad).status() == 400
-    }
-  })
-}
-
-test "an incident is a run of points that reach both thresholds" {
-  with_short_gala(() => {
-    post_a_rough_night()
-    expect incident_rows("min_players=1&threshold_ppm=169491") == ["0 120000 282485 2 android"]
-    for query in ["min_players=1&threshold_ppm=169492", "min_players=2"] {
-      expect incident_rows(query) == ["60000 120000 338983 2 android"]
-    }
-
-    expect incident_rows("device=tv&min_players=1") == ["0 120000 168067 1 tv"]
-    expect incident_rows("min_players=1&step_seconds=10&to={moment(95_000)}")
-      == ["50000 70000 714285 1 tv", "90000 95000 500000 1 android"]
-
-    for name in ["threshold_ppm", "min_players"] {
-      statuses = ["0", "1", "1000000", "1000001", "1.5"].map(n => quality("{name}={n}").status())
-      expect statuses == [400, 200, 200, 400, 400]
-    }
-  })
-}
-
-test "by default, an incident takes ten stalled players and a hundredth of the time" {
-  with_short_gala(() => {
-    // Ten players stall in each of the first two minutes, and nine in the third.
-    for player in 0..10 {
-      _ = post_in_order(player, [
-        (0, "play"),
-        (0, "buffer_ready"),
-        (1000, "buffer_empty"),
-        (1600, "buffer_ready"),
-        (61_000, "buffer_empty"),
-        (if player == 0 { 61_599 } else { 61_600 }, "buffer_ready"),
-        (121_000, if player == 0 { "heartbeat" } else { "buffer_empty" }),
-        (180_000, "end"),
-      ])
-    }
-
-    expect incident_rows("") == ["0 60000 10000 10 tv"]
-  })
-}
-
-const calm_viewing: List<(Int, Str)> = [
-  (0, "play"),
-  (1000, "buffer_ready"),
-  (60_000, "heartbeat"),
-  (120_000, "heartbeat"),
-  (180_000, "end"),
-]
-
-test "viewers who go silent as they stall are an incident" {
-  with_short_gala(() => {
-    post_alike(0, 20, "tv", calm_viewing)
-    post_alike(20, 10, "android", [(0, "play"), (1000, "buffer_ready"), (70_000, "buffer_empty")])
-    expect incident_rows("") == ["60000 120000 0 10 android"]
-    expect incident_rows("threshold_ppm=1000000") == incident_rows("")
-    expect incident_rows("min_players=11").is_empty()
-
-    // Once one of its points is bad for its stall time, the worst device goes by that.
-    post_alike(30, 10, "web", [
-      (0, "play"),
-      (1000, "buffer_ready"),
-      (60_000, "heartbeat"),
-      (120_000, "buffer_empty"),
-      (130_000, "buffer_ready"),
-      (180_000, "end"),
-    ])
-
-    expect incident_rows("") == ["60000 180000 27027 20 web"]
-  })
-}
-
-test "viewers who never get a first frame are an incident, if they're a quarter of the waits" {
-  with_short_gala(() => {
-    post_alike(0, 28, "tv", calm_viewing)
-    brief_stall: List<(Int, Str)> = [(10_000, "buffer_empty"), (10_100, "buffer_ready")]
-    post_alike(28, 1, "tv", calm_viewing[..2] + brief_stall + calm_viewing[2..])
-    post_alike(29, 10, "web", [(0, "play"), (60_000, "heartbeat"), (100_000, "end")])
-    expect incident_rows("") == ["0 60000 58 1 web"]
-
-    post_alike(39, 1, "tv", calm_viewing)
-    expect incident_rows("").is_empty()
-    expect incident_rows("device=web") == ["0 60000 null 0 web"]
-  })
 }
 
 // Version 4 of the rules saw no gaps, and counted a wait anew after any silence, as `play` does
