@@ -1,7 +1,7 @@
 // Players whose events have numbers missing.
 import server/scenarios
-import ./helpers/reading { gala_report, listed_stalls, stall_at, timelines }
-import ./helpers/samples { one_second_stall }
+import ./helpers/reading { column, gala_report, listed_stalls, stall_at, timelines }
+import ./helpers/samples { calm_viewing, one_second_stall }
 import ./helpers/sending { player_path, post, post_in_order, post_without }
 import ./helpers/serving { engineer, moment, with_short_gala }
 
@@ -61,5 +61,74 @@ test "a gap in the numbers doesn't preload a player that's waiting for play" {
     _ = post_without(1, events, [2])
     expect timelines(1) == ["starting 3000, playing 12000"]
     expect engineer().get(player_path(1)).text_at("sessions.0.first_event_at") == "{moment(5000)}"
+  })
+}
+
+test "a gap can turn a startup into a stall, until the missing event arrives" {
+  events: List<(Int, Str)> = [
+    (0, "play"),
+    (1000, "heartbeat"),
+    (2000, "buffer_empty"),
+    (5000, "buffer_ready"),
+    (10_000, "end"),
+  ]
+
+  with_short_gala(() => {
+    _ = post_without(1, events, [2])
+    expect timelines(1) == ["starting 2000, stalled 3000, playing 5000"]
+    expect listed_stalls("") == [[stall_at(2000, 3000, :stayed)]]
+
+    _ = post(1, "tv", [(2, 1000, "heartbeat")])
+    expect timelines(1) == ["starting 5000, playing 5000"] and listed_stalls("").is_empty()
+  })
+}
+
+test "a seek whose buffer_ready is missing goes on, and is no stall" {
+  events: List<(Int, Str)> = [
+    (0, "play"),
+    (1000, "buffer_ready"),
+    (10_000, "seek"),
+    (11_000, "buffer_ready"),
+    (30_000, "heartbeat"),
+    (60_000, "end"),
+  ]
+
+  with_short_gala(() => {
+    _ = post_without(1, events, [4])
+    expect timelines(1) == ["starting 1000, playing 9000, seeking 50000"]
+    expect listed_stalls("").is_empty()
+  })
+}
+
+test "an end after a silence has a session of its own only if numbers are missing" {
+  with_short_gala(() => {
+    _ = post_without(1, calm_viewing, [3, 4])
+    with_gap = engineer().get(player_path(1))
+    expect timelines(1) == ["starting 1000", ""]
+    expect column(with_gap, "sessions", "status") == ["fell_silent", "ended"]
+    expect column(with_gap, "sessions", "length_ms") == ["1000", "0"]
+    expect with_gap.text_at("sessions.1.startup") == "not_needed"
+
+    _ = post_in_order(2, [(0, "play"), (1000, "buffer_ready"), (180_000, "end")])
+    expect engineer().get(player_path(2)).json_at("sessions")
+      == "[{with_gap.json_at("sessions.0")}]"
+  })
+}
+
+test "a play after a silence doesn't count the startup again if numbers are missing" {
+  events: List<(Int, Str)> = [
+    (0, "play"),
+    (100_000, "heartbeat"),
+    (200_000, "play"),
+    (203_000, "buffer_ready"),
+    (210_000, "end"),
+  ]
+
+  with_short_gala(() => {
+    _ = post_without(1, events, [2])
+    expect gala_report("totals").json_at("startups")
+      == `{"count":0,"wait_ms":0,"longest_wait_ms":0,"abandoned":1}`
+    expect timelines(1) == ["", "playing 10000"]
+    expect engineer().get(player_path(1)).text_at("sessions.1.startup") == "not_needed"
   })
 }

@@ -1,7 +1,7 @@
 // The quality report's incidents.
 import server/scenarios
 import ./helpers/reading { incident_rows, quality }
-import ./helpers/samples { post_a_rough_night }
+import ./helpers/samples { calm_viewing, post_a_rough_night }
 import ./helpers/sending { post_alike, post_in_order }
 import ./helpers/serving { moment, with_short_gala }
 
@@ -46,14 +46,6 @@ test "by default, an incident takes ten stalled players and a hundredth of the t
   })
 }
 
-const calm_viewing: List<(Int, Str)> = [
-  (0, "play"),
-  (1000, "buffer_ready"),
-  (60_000, "heartbeat"),
-  (120_000, "heartbeat"),
-  (180_000, "end"),
-]
-
 test "viewers who go silent as they stall are an incident" {
   with_short_gala(() => {
     post_alike(0, 20, "tv", calm_viewing)
@@ -87,5 +79,24 @@ test "viewers who never get a first frame are an incident, if they're a quarter 
     post_alike(39, 1, "tv", calm_viewing)
     expect incident_rows("").is_empty()
     expect incident_rows("device=web") == ["0 60000 null 0 web"]
+  })
+}
+
+test "both kinds of loss count alike for the worst device, and a tie goes by name" {
+  never_started: List<(Int, Str)> = [(0, "play"), (5000, "end")]
+  left_in_a_stall: List<(Int, Str)> = [
+    (0, "play"),
+    (1000, "buffer_ready"),
+    (4000, "buffer_empty"),
+    (5000, "end"),
+  ]
+
+  with_short_gala(() => {
+    post_alike(0, 5, "android", never_started)
+    post_alike(5, 5, "web", left_in_a_stall)
+    expect incident_rows("") == ["0 60000 250000 5 android"]
+
+    post_alike(10, 1, "web", never_started)
+    expect incident_rows("") == ["0 60000 250000 5 web"]
   })
 }

@@ -106,6 +106,14 @@ pub fn expect_preloaded_viewing() {
   expect curve.int_at("points.4.viewers") == 0 and curve.int_at("points.5.viewers") == 1
 }
 
+pub const calm_viewing: List<(Int, Str)> = [
+  (0, "play"),
+  (1000, "buffer_ready"),
+  (60_000, "heartbeat"),
+  (120_000, "heartbeat"),
+  (180_000, "end"),
+]
+
 pub const one_second_stall: List<(Int, Str)> = [
   (0, "play"),
   (1000, "buffer_ready"),
