@@ -14,7 +14,7 @@ pub fn stalls_in(session: Session, status: Status) -> List<Stall> {
   // A stream that runs out as it ends isn't a stall.
   claim every stall in result { stall.ms > 0 or not session.has_ended }
 
-  claim result.map(stall => stall.period()) == periods_in(session)
+  claim result.map(stall => stall.timing()) == stall_timings_in(session)
   claim every stall in result { session.first_ms <= stall.at.ms() <= session.last_ms }
   claim if ends_in_stall(session) { result.size > 0 }
   claim every index, stall in result {
@@ -31,7 +31,7 @@ pub fn stalls_in(session: Session, status: Status) -> List<Stall> {
   var stalls = List<Stall>(), at_ms: Int = session.first_ms, has_recovered = true
   for at, span in session.spans {
     invariant at_ms == session.first_ms + session.spans[..at].sum(each => each.ms)
-    invariant stalls.map(stall => stall.period())
+    invariant stalls.map(stall => stall.timing())
       == stalled_spans(session.first_ms, session.resumes_stall, session.spans[..at])
     invariant every stall in stalls { stall.outcome is :stayed }
     invariant has_recovered == not is_frozen_after(session.resumes_stall, session.spans[..at])
@@ -68,14 +68,14 @@ pub fn stalls_in(session: Session, status: Status) -> List<Stall> {
 // Lists a player's stalls. If `outcome` is none, this returns them all.
 pub fn stalls_with(outcome: Outcome?, history: History, now: Moment) -> List<Stall> {
   claim if outcome is none {
-    result.map(stall => stall.period()) == periods(history.sessions)
+    result.map(stall => stall.timing()) == stall_timings(history.sessions)
   }
 
-  claim every stall in result { periods(history.sessions).has(stall.period()) }
+  claim every stall in result { stall_timings(history.sessions).has(stall.timing()) }
 
   var found = List<Stall>()
   for index, session in history.sessions {
-    invariant found.map(stall => stall.period()) == periods(history.sessions[..index])
+    invariant found.map(stall => stall.timing()) == stall_timings(history.sessions[..index])
 
     found.append(stalls_in(session, history.status(index, now)))
   }
@@ -92,19 +92,19 @@ pub spec fn stalled_ms(sessions: [Session]) -> Int {
   }))
 }
 
-// When a stall began, and how long it has lasted.
-pub spec data Period { from_ms: Int, ms: Int }
+// A stall apart from its outcome, which later events and the time can change.
+pub spec data StallTiming { from_ms: Int, ms: Int }
 
-pub spec fn Stall.period(self) -> Period { Period { from_ms: @at.ms(), ms: @ms } }
+pub spec fn Stall.timing(self) -> StallTiming { StallTiming { from_ms: @at.ms(), ms: @ms } }
 
-pub spec fn periods(sessions: [Session]) -> [Period] {
-  sessions.flat_map(session => periods_in(session))
+pub spec fn stall_timings(sessions: [Session]) -> [StallTiming] {
+  sessions.flat_map(session => stall_timings_in(session))
 }
 
-pub spec fn periods_in(session: Session) -> [Period] {
+pub spec fn stall_timings_in(session: Session) -> [StallTiming] {
   spans = stalled_spans(session.first_ms, session.resumes_stall, session.spans)
   if has_just_stalled(session) {
-    spans + [Period { from_ms: session.last_ms, ms: 0 }]
+    spans + [StallTiming { from_ms: session.last_ms, ms: 0 }]
   } else {
     spans
   }
@@ -117,13 +117,13 @@ spec fn has_just_stalled(session: Session) -> Bool {
     and not (session.resumes_stall and session.spans.is_empty())
 }
 
-spec fn stalled_spans(first_ms: Int, resumes_stall: Bool, spans: [Span]) -> [Period] {
+spec fn stalled_spans(first_ms: Int, resumes_stall: Bool, spans: [Span]) -> [StallTiming] {
   last = spans.last() else return []
   earlier = spans[..spans.size - 1]
   if resumes_stall and earlier.is_empty() { return [] }
   if last.activity is not :stalled { return stalled_spans(first_ms, resumes_stall, earlier) }
   stalled_spans(first_ms, resumes_stall, earlier)
-    + [Period { from_ms: first_ms + earlier.sum(each => each.ms), ms: last.ms }]
+    + [StallTiming { from_ms: first_ms + earlier.sum(each => each.ms), ms: last.ms }]
 }
 
 // Whether the picture hasn't moved since the session's last stall, and still can't.

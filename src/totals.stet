@@ -2,7 +2,7 @@
 import json { Json }
 import ./history { History, Status }
 import ./session { Session, Times }
-import ./stalls { ends_in_stall, periods, periods_in, stalled_ms, stalls_in }
+import ./stalls { ends_in_stall, stall_timings, stall_timings_in, stalled_ms, stalls_in }
 import ./state { Player }
 import ./viewing { Measure, session_amount, whole_amount }
 
@@ -39,7 +39,7 @@ pub Totals is Json
 pub fn Totals.new() -> Totals { Totals {} }
 
 pub fn Totals.add_player(edit self, player: Player, now: Moment) {
-  claim @stalls.count == old @stalls.count + periods(player.history.sessions).size
+  claim @stalls.count == old @stalls.count + stall_timings(player.history.sessions).size
   claim @stalls.ended_in_leaving
     == old @stalls.ended_in_leaving + times_left(player.history, player.history.sessions.size, now)
   claim @times.stalled_ms == old @times.stalled_ms + stalled_ms(player.history.sessions)
@@ -61,7 +61,7 @@ pub fn Totals.add_player(edit self, player: Player, now: Moment) {
 }
 
 fn Totals.add_session(edit self, session: Session, status: Status) {
-  claim @stalls.count == old @stalls.count + periods_in(session).size
+  claim @stalls.count == old @stalls.count + stall_timings_in(session).size
   claim @stalls.ended_in_leaving
     == old @stalls.ended_in_leaving
       + if status is not :open and ends_in_stall(session) { 1 } else { 0 }

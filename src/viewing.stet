@@ -3,7 +3,7 @@ import ./history { History, Status }
 import ./periods { overlap_ms }
 import ./playback { Activity }
 import ./session { Session }
-import ./stalls { Outcome, ends_in_stall, periods_in, stalls_in }
+import ./stalls { Outcome, ends_in_stall, stall_timings_in, stalls_in }
 
 pub data Stretch { activity: Activity, from_ms: Int, to_ms: Int } where from_ms <= to_ms
 
@@ -197,7 +197,7 @@ pub spec fn session_amount(session: Session, status: Status, measure: Measure) -
   match measure {
     :time(activity) =>
       session.spans.sum(span => if span.activity == activity { span.ms } else { 0 })
-    :stalls => periods_in(session).size
+    :stalls => stall_timings_in(session).size
     :stalls_left => Int(status is not :open and ends_in_stall(session))
     :startups => Int(session.startup is :done)
     :abandoned => Int(status is not :open and session.startup is :waiting)

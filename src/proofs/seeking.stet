@@ -1,7 +1,7 @@
 // Buffering right after a viewer's own seek never counts as a stall. The server doesn't call this.
 import ../event { Event }
 import ../history { History }
-import ../stalls { Outcome, periods, periods_in, stalled_ms, stalls_with }
+import ../stalls { Outcome, stall_timings, stall_timings_in, stalled_ms, stalls_with }
 import ../state { Player }
 import ../totals { Totals }
 import ./silence { add_counting_stalls }
@@ -32,7 +32,7 @@ pub fn seek_causes_no_stall(
     adds_no_time
       and adds_no_count
       and not is_stalled(after.history)
-      and every stall in listed { earlier.map(each => each.period()).has(stall.period()) }
+      and every stall in listed { earlier.map(each => each.timing()).has(stall.timing()) }
   )
 }
 
@@ -105,5 +105,6 @@ spec fn is_stalled(history: History) -> Bool {
 }
 
 spec fn has_same_stalls(a: History, b: History) -> Bool {
-  periods(a.sessions) == periods(b.sessions) and stalled_ms(a.sessions) == stalled_ms(b.sessions)
+  stall_timings(a.sessions) == stall_timings(b.sessions)
+    and stalled_ms(a.sessions) == stalled_ms(b.sessions)
 }

@@ -2,7 +2,7 @@
 import ../event { Event }
 import ../history { History }
 import ../session { Session }
-import ../stalls { periods, periods_in, stalls_with }
+import ../stalls { stall_timings, stall_timings_in, stalls_with }
 
 // Once a player has a session, no event but `play` adds a startup, however long after the last.
 pub fn only_play_adds_a_startup(before: History, event: Event) -> ProofOnly<Bool> {
@@ -38,7 +38,7 @@ pub fn stall_counts_once(before: History, event: Event, now: Moment) -> Bool {
 // Just what `History.add` does, with what that means for the count of stalls.
 pub fn add_counting_stalls(edit history: History, event: Event) {
   claim if not may_begin_stall(old history, event) {
-    periods(history.sessions).size <= periods(old history.sessions).size
+    stall_timings(history.sessions).size <= stall_timings(old history.sessions).size
   }
 
   spec before = history
@@ -51,6 +51,7 @@ pub fn add_counting_stalls(edit history: History, event: Event) {
   }
 
   prove if history.sessions.size == count and count > 0 and not may_begin_stall(before, event) {
-    periods_in(history.sessions[count - 1]).size <= periods_in(before.sessions[count - 1]).size
+    stall_timings_in(history.sessions[count - 1]).size
+      <= stall_timings_in(before.sessions[count - 1]).size
   }
 }
