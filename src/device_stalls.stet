@@ -2,7 +2,7 @@
 // both, so a device is only looked at in the periods where one of its stalls begins or ends.
 import sorted { SortedMap }
 import ./periods { Change, Periods }
-import ./viewing { Freeze }
+import ./viewing { StalledTime }
 
 // A device's number is its place in `names`, so the lower number wins a tie.
 pub type DeviceStalls {
@@ -15,13 +15,14 @@ pub fn DeviceStalls.new(periods: Periods, devices: [Text]) -> DeviceStalls {
   DeviceStalls { periods, names: devices.sorted(), changes: List.filled(periods.count(), Map()) }
 }
 
-pub fn DeviceStalls.add(edit self, device: Str, freezes: [Freeze]) {
+pub fn DeviceStalls.add(edit self, device: Str, stalled_times: [StalledTime]) {
   number = @names.partition_point(name => name < device)
   if @names.get(number) != device { panic("the device is one of those that were named") }
 
-  for freeze in freezes {
-    @note(number, freeze.at_ms, 1)
-    @note(number, freeze.at_ms + freeze.ms, -1)
+  for each in stalled_times {
+    (from_ms, to_ms) = each.bounds()
+    @note(number, from_ms, 1)
+    @note(number, to_ms, -1)
   }
 }
 

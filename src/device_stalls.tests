@@ -1,7 +1,8 @@
 import ./examples { Step, Tick }
+import ./stalls { Stall }
 
-fn stall(from_ms: Int, to_ms: Int) -> Freeze {
-  Freeze { at_ms: from_ms, ms: to_ms - from_ms, outcome: :stayed }
+fn stall(from_ms: Int, to_ms: Int) -> StalledTime {
+  :stall(Stall { at: Moment.from_ms(from_ms), ms: to_ms - from_ms, outcome: :stayed })
 }
 
 test "a device can be the worst in a period where none of its stalls begins or ends" {

@@ -4,7 +4,7 @@ import ./periods { Periods, TimeSpent }
 import ./playback { Activity }
 import ./session { Times }
 import ./viewing {
-  Freeze, Measure, Start, Stretch, Viewing, parts_add_up, stalls_begun, starts_begun, time_in,
+  StalledTime, Measure, Start, Stretch, Viewing, parts_add_up, stalls_begun, starts_begun, time_in,
 }
 
 pub data StallFigures { count: Int = 0, ended_in_leaving: Int = 0 }
@@ -67,14 +67,14 @@ pub fn Tally.add(edit self, viewing: Viewing) {
   }
 
   count_time(edit @times, @periods, viewing.stretches)
-  @add_waits(viewing.freezes, viewing.starts)
+  @add_waits(viewing.stalled_times, viewing.starts)
 }
 
 // Counts one player's stalls and startups, and none of its time.
-pub fn Tally.add_waits(edit self, freezes: [Freeze], starts: [Start]) {
-  count_stalls(edit @counts, @periods, freezes)
+pub fn Tally.add_waits(edit self, stalled_times: [StalledTime], starts: [Start]) {
+  count_stalls(edit @counts, @periods, stalled_times)
   count_starts(edit @counts, @periods, starts)
-  count_stalled_player(edit @stalled_changes, @periods, freezes)
+  count_stalled_player(edit @stalled_changes, @periods, stalled_times)
 }
 
 fn count_time(edit times: List<TimeSpent>, periods: Periods, stretches: [Stretch]) {
@@ -93,22 +93,22 @@ fn count_time(edit times: List<TimeSpent>, periods: Periods, stretches: [Stretch
   }
 }
 
-fn count_stalls(edit counts: List<Counts>, periods: Periods, freezes: [Freeze]) {
+fn count_stalls(edit counts: List<Counts>, periods: Periods, stalled_times: [StalledTime]) {
   proved require counts.size == periods.edges.size - 1
   claim counts.size == old counts.size
   claim every measure: Measure {
     every i in 0..counts.size {
       counts[i].amount(measure)
         == (old counts)[i].amount(measure)
-          + stalls_begun(freezes, measure, periods.edges[i], periods.edges[i + 1])
+          + stalls_begun(stalled_times, measure, periods.edges[i], periods.edges[i + 1])
     }
   }
 
-  for freeze in freezes {
-    outcome = freeze.outcome else continue
-    index = periods.index_of(freeze.at_ms) else continue
+  for each in stalled_times {
+    :stall(stall) = each else continue
+    index = periods.index_of(stall.at.ms()) else continue
     counts[index].stalls.count += 1
-    if outcome is :left { counts[index].stalls.ended_in_leaving += 1 }
+    if stall.outcome is :left { counts[index].stalls.ended_in_leaving += 1 }
   }
 }
 
@@ -132,14 +132,15 @@ fn count_starts(edit counts: List<Counts>, periods: Periods, starts: [Start]) {
   }
 }
 
-// Counts one player in each period that any of its freezes reach. They have to be in order of time.
-fn count_stalled_player(edit changes: List<Int>, periods: Periods, freezes: [Freeze]) {
+// Counts one player in each period that its stalled times reach. They have to be in order.
+fn count_stalled_player(edit changes: List<Int>, periods: Periods, stalled_times: [StalledTime]) {
   var counted_to_ms = periods.from_ms()
-  for freeze in freezes {
+  for each in stalled_times {
     // A stall that took no time still counts where it began.
-    last_ms = freeze.at_ms + max(freeze.ms - 1, 0)
+    (from_ms, to_ms) = each.bounds()
+    last_ms = max(to_ms - 1, from_ms)
     if last_ms < counted_to_ms { continue }
-    first = periods.index_of(max(freeze.at_ms, counted_to_ms)) else return
+    first = periods.index_of(max(from_ms, counted_to_ms)) else return
     changes[first] += 1
 
     last = periods.index_of(last_ms) else return

@@ -4,7 +4,7 @@ import ./figures { Figures, Tally }
 import ./periods { Periods }
 import ./session { Times }
 import ./survey { Point }
-import ./viewing { Freeze, Start }
+import ./viewing { StalledTime, Start }
 
 pub type Threshold = Int where 1 <= it <= 1_000_000
 pub data Thresholds { stall_ppm: Threshold, players: Threshold }
@@ -60,11 +60,14 @@ pub data Incident { from: Moment, to: Moment, figures: Figures, worst_device: Te
 
 // What an incident needs of each player, since the points can't be added up to give a median, a
 // count of different players or a device's share.
-pub data PlayerWaits { device: Text, freezes: List<Freeze>, starts: List<Start> }
+pub data PlayerWaits { device: Text, stalled_times: List<StalledTime>, starts: List<Start> }
 
 // When each wait began that the player gave up on.
 fn PlayerWaits.loss_times(self) -> List<Int> {
-  left = @freezes.filter(freeze => freeze.outcome == :left).map(freeze => freeze.at_ms)
+  left = @stalled_times.filter_map(each => {
+    if each is :stall(stall) and stall.outcome is :left { some(stall.at.ms()) } else { none }
+  })
+
   left + @starts.filter(start => start.wait_ms is none).map(start => start.at_ms)
 }
 
@@ -103,7 +106,7 @@ pub fn find_incidents(
 
 fn figures_of_waits(periods: Periods, players: [PlayerWaits]) -> List<Figures> {
   var tally = Tally(periods)
-  for player in players { tally.add_waits(player.freezes, player.starts) }
+  for player in players { tally.add_waits(player.stalled_times, player.starts) }
   tally.figures()
 }
 
@@ -111,12 +114,12 @@ fn devices_with_most_stall_time(periods: Periods, players: [PlayerWaits]) -> Lis
   // There may be a million names, so only those of players that stalled are sorted.
   var names = Set<Text>()
   for player in players {
-    if not player.freezes.is_empty() { names.add(player.device) }
+    if not player.stalled_times.is_empty() { names.add(player.device) }
   }
 
   var by_device = DeviceStalls(periods, names.keys())
   for player in players {
-    if not player.freezes.is_empty() { by_device.add(player.device, player.freezes) }
+    if not player.stalled_times.is_empty() { by_device.add(player.device, player.stalled_times) }
   }
 
   by_device.worst_by_period()

@@ -42,7 +42,7 @@ fn view(session: Session, status: Status) -> SessionView {
     startup: session.startup,
     quality_changes: session.quality_changes,
     timeline: session.spans.map(span => SpanView { state: span.activity, ms: span.ms }),
-    stalls: stalls_in(session, status),
+    stalls: stalls_in(session, status).own,
   }
 }
 

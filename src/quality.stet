@@ -43,7 +43,7 @@ pub fn Quality.of(state: State, scope: Scope, steps: Periods, least: Thresholds)
     survey.add(player.device, viewing)
     waits.push(PlayerWaits {
       device: player.device,
-      freezes: viewing.freezes,
+      stalled_times: viewing.stalled_times,
       starts: viewing.starts,
     })
   }

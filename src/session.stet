@@ -46,12 +46,6 @@ pub fn Session.preloaded(at_ms: UnixMs, seek: Seek) -> Session {
 
 pub fn Session.length_ms(self) -> Int { @last_ms - @first_ms }
 
-// How long an earlier session's stall went on in this one.
-pub fn Session.resumed_stall_ms(self) -> Int {
-  first = @spans.first() else return 0
-  if @resumes_stall and first.activity is :stalled { first.ms } else { 0 }
-}
-
 // The event's number decides its place, so if it's dated too early, it just takes no time.
 pub fn Session.add(edit self, event: Event) {
   if event.at_ms > @last_ms {

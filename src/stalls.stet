@@ -10,16 +10,28 @@ pub type Outcome = stayed | left | undecided
 
 pub data Stall is Json { at: Moment, ms: Int, outcome: Outcome }
 
-pub fn stalls_in(session: Session, status: Status) -> List<Stall> {
-  // A stream that runs out as it ends isn't a stall.
-  claim every stall in result { stall.ms > 0 or not session.has_ended }
+// A stall that a silence cut belongs to the session that it began in. If it goes on in the next
+// session, that has only the rest of its time.
+pub data SessionStalls { rest_of_earlier_ms: Int = 0, own: List<Stall> = [] }
 
-  claim result.map(stall => stall.timing()) == stall_timings_in(session)
-  claim every stall in result { session.first_ms <= stall.at.ms() <= session.last_ms }
-  claim if ends_in_stall(session) { result.size > 0 }
-  claim every index, stall in result {
+fn SessionStalls.add(edit self, session: Session, at_ms: Int, ms: Int) {
+  if session.resumes_stall and at_ms == session.first_ms {
+    @rest_of_earlier_ms = ms
+  } else {
+    @own.push(Stall { at: Moment.from_ms(at_ms), ms, outcome: :stayed })
+  }
+}
+
+pub fn stalls_in(session: Session, status: Status) -> SessionStalls {
+  // A stream that runs out as it ends isn't a stall.
+  claim every stall in result.own { stall.ms > 0 or not session.has_ended }
+
+  claim result.own.map(stall => stall.timing()) == stall_timings_in(session)
+  claim every stall in result.own { session.first_ms <= stall.at.ms() <= session.last_ms }
+  claim if ends_in_stall(session) { result.own.size > 0 }
+  claim every index, stall in result.own {
     stall.outcome
-      == if index < result.size - 1 or not ends_in_stall(session) {
+      == if index < result.own.size - 1 or not ends_in_stall(session) {
         Outcome.stayed
       } else if status is :open {
         Outcome.undecided
@@ -28,16 +40,17 @@ pub fn stalls_in(session: Session, status: Status) -> List<Stall> {
       }
   }
 
-  var stalls = List<Stall>(), at_ms: Int = session.first_ms, has_recovered = true
+  var stalls = SessionStalls {}, at_ms: Int = session.first_ms, has_recovered = true
   for at, span in session.spans {
     invariant at_ms == session.first_ms + session.spans[..at].sum(each => each.ms)
-    invariant stalls.map(stall => stall.timing())
+    invariant stalls.own.map(stall => stall.timing())
       == stalled_spans(session.first_ms, session.resumes_stall, session.spans[..at])
-    invariant every stall in stalls { stall.outcome is :stayed }
-    invariant has_recovered == not is_frozen_after(session.resumes_stall, session.spans[..at])
+    invariant every stall in stalls.own { stall.outcome is :stayed }
+    invariant (has_recovered or stalls.own.is_empty())
+      == not is_frozen_after(session.resumes_stall, session.spans[..at])
 
-    if span.activity is :stalled and not (session.resumes_stall and at == 0) {
-      stalls.push(Stall { at: Moment.from_ms(at_ms), ms: span.ms, outcome: :stayed })
+    if span.activity is :stalled {
+      stalls.add(session, at_ms, span.ms)
       has_recovered = false
     }
 
@@ -47,19 +60,14 @@ pub fn stalls_in(session: Session, status: Status) -> List<Stall> {
 
   // What began with the last event has no span yet, but it may be why nothing more was heard.
   is_stalled = session.playback.activity() is :stalled and not session.has_ended
-  was_stalled = if session.spans.last() is some(last) {
-    last.activity is :stalled
-  } else {
-    session.resumes_stall
-  }
-
-  if is_stalled and not was_stalled {
-    stalls.push(Stall { at: Moment.from_ms(at_ms), ms: 0, outcome: :stayed })
+  if is_stalled and session.spans.last()?.activity != :stalled {
+    stalls.add(session, at_ms, 0)
     has_recovered = false
   }
 
-  if not has_recovered and session.playback.wait is not :nothing {
-    stalls[stalls.size - 1].outcome = if status is :open { :undecided } else { :left }
+  is_stuck = not has_recovered and session.playback.wait is not :nothing
+  if edit stalls.own.last() is some(last) and is_stuck {
+    last.outcome = if status is :open { :undecided } else { :left }
   }
 
   stalls
@@ -77,7 +85,7 @@ pub fn stalls_with(outcome: Outcome?, history: History, now: Moment) -> List<Sta
   for index, session in history.sessions {
     invariant found.map(stall => stall.timing()) == stall_timings(history.sessions[..index])
 
-    found.append(stalls_in(session, history.status(index, now)))
+    found.append(stalls_in(session, history.status(index, now)).own)
   }
 
   if outcome is some(wanted) { found.retain(stall => stall.outcome == wanted) }

@@ -10,7 +10,7 @@ fn after_a_stall(later: [(UnixMs, Kind)]) -> History {
 // The length and outcome of each stall in that player's first session.
 fn outcomes(later: [(UnixMs, Kind)], now_ms: UnixMs = 10_000) -> List<(Int, Outcome)> {
   history = after_a_stall(later)
-  stalls = stalls_in(history.sessions[0], history.status(0, Moment.from_ms(now_ms)))
+  stalls = stalls_in(history.sessions[0], history.status(0, Moment.from_ms(now_ms))).own
   stalls.map(stall => (stall.ms, stall.outcome))
 }
 

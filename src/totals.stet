@@ -86,7 +86,7 @@ fn Totals.add_session(edit self, session: Session, status: Status) {
     :not_needed => {}
   }
 
-  stalls = stalls_in(session, status)
+  stalls = stalls_in(session, status).own
   for at, stall in stalls {
     invariant @stalls.ended_in_leaving
       == old @stalls.ended_in_leaving

@@ -3,20 +3,28 @@ import ./history { History, Status }
 import ./periods { overlap_ms }
 import ./playback { Activity }
 import ./session { Session }
-import ./stalls { Outcome, ends_in_stall, stall_timings_in, stalls_in }
+import ./stalls { SessionStalls, Stall, ends_in_stall, stall_timings_in, stalls_in }
 
 pub data Stretch { activity: Activity, from_ms: Int, to_ms: Int } where from_ms <= to_ms
 
 // A startup is dated by its session's beginning. It has no wait if it was abandoned.
 pub data Start { at_ms: Int, wait_ms: Int? }
 
-// A stall, or the rest of one that a silence cut. That has no outcome, and only its time counts.
-pub data Freeze { at_ms: Int, ms: Int, outcome: Outcome? }
+// The rest of a stall that a silence cut adds to the stall time, and to no count of stalls.
+pub type StalledTime = stall(Stall) | rest_of_stall(from_ms: Int, ms: Int)
+
+// When it began, and when it ended.
+pub fn StalledTime.bounds(self) -> (Int, Int) {
+  match self {
+    :stall(stall) => (stall.at.ms(), stall.at.ms() + stall.ms)
+    :rest_of_stall(from_ms, ms) => (from_ms, from_ms + ms)
+  }
+}
 
 // Each list is in order of time.
 pub data Viewing {
   stretches: List<Stretch> = [],
-  freezes: List<Freeze> = [],
+  stalled_times: List<StalledTime> = [],
   starts: List<Start> = [],
 }
 
@@ -53,7 +61,7 @@ fn Viewing.add_session(edit self, session: Session, status: Status) {
   }
 
   add_stretches(edit @stretches, session)
-  add_freezes(edit @freezes, session, status)
+  add_stalled_times(edit @stalled_times, session, status)
 
   at_ms = session.first_ms
   match session.startup {
@@ -76,13 +84,13 @@ fn add_stretches(edit stretches: List<Stretch>, session: Session) {
   }
 }
 
-fn add_freezes(edit freezes: List<Freeze>, session: Session, status: Status) {
+fn add_stalled_times(edit stalled_times: List<StalledTime>, session: Session, status: Status) {
   claim every measure: Measure {
     every from_ms: Int {
       every to_ms: Int {
         if is_within(session, from_ms, to_ms) {
-          stalls_begun(freezes, measure, from_ms, to_ms)
-            == stalls_begun(old freezes, measure, from_ms, to_ms)
+          stalls_begun(stalled_times, measure, from_ms, to_ms)
+            == stalls_begun(old stalled_times, measure, from_ms, to_ms)
               + if measure is :stalls | :stalls_left {
                 session_amount(session, status, measure)
               } else {
@@ -93,19 +101,18 @@ fn add_freezes(edit freezes: List<Freeze>, session: Session, status: Status) {
     }
   }
 
-  resumed_ms = session.resumed_stall_ms()
-  if resumed_ms > 0 {
-    freezes.push(Freeze { at_ms: session.first_ms, ms: resumed_ms, outcome: none })
+  SessionStalls { rest_of_earlier_ms, own: stalls } = stalls_in(session, status)
+  if rest_of_earlier_ms > 0 {
+    stalled_times.push(:rest_of_stall(from_ms: session.first_ms, ms: rest_of_earlier_ms))
   }
 
-  stalls = stalls_in(session, status)
   for at, stall in stalls {
     invariant every measure: Measure {
       every from_ms: Int {
         every to_ms: Int {
           if is_within(session, from_ms, to_ms) {
-            stalls_begun(freezes, measure, from_ms, to_ms)
-              == stalls_begun(old freezes, measure, from_ms, to_ms)
+            stalls_begun(stalled_times, measure, from_ms, to_ms)
+              == stalls_begun(old stalled_times, measure, from_ms, to_ms)
                 + if measure is :stalls {
                   at
                 } else {
@@ -116,7 +123,7 @@ fn add_freezes(edit freezes: List<Freeze>, session: Session, status: Status) {
       }
     }
 
-    freezes.push(Freeze { at_ms: stall.at.ms(), ms: stall.ms, outcome: stall.outcome })
+    stalled_times.push(:stall(stall))
   }
 }
 
@@ -126,14 +133,20 @@ pub type Measure = time(Activity) | stalls | stalls_left | startups | abandoned
 // What the player should add to a figure, for a period.
 pub spec fn Viewing.amount(self, measure: Measure, from_ms: Int, to_ms: Int) -> Int {
   if measure is :time(activity) { return time_in(@stretches, activity, from_ms, to_ms) }
-  stalls_begun(@freezes, measure, from_ms, to_ms) + starts_begun(@starts, measure, from_ms, to_ms)
+  stalls_begun(@stalled_times, measure, from_ms, to_ms)
+    + starts_begun(@starts, measure, from_ms, to_ms)
 }
 
-pub spec fn stalls_begun(freezes: [Freeze], measure: Measure, from_ms: Int, to_ms: Int) -> Int {
-  freezes.count(each => {
-    from_ms <= each.at_ms < to_ms
-      and each.outcome is some(outcome)
-      and (measure is :stalls or (measure is :stalls_left and outcome is :left))
+pub spec fn stalls_begun(
+  stalled_times: [StalledTime],
+  measure: Measure,
+  from_ms: Int,
+  to_ms: Int,
+) -> Int {
+  stalled_times.count(each => {
+    each is :stall(stall)
+      and from_ms <= stall.at.ms() < to_ms
+      and (measure is :stalls or (measure is :stalls_left and stall.outcome is :left))
   })
 }
 

@@ -23,5 +23,5 @@ pub fn viewer_with_a_ready_buffer_stayed(
     session.add(event)
   }
 
-  stalls_in(session, status).all(stall => stall.outcome is :stayed)
+  stalls_in(session, status).own.all(stall => stall.outcome is :stayed)
 }
