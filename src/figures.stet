@@ -4,7 +4,8 @@ import ./periods { Periods, TimeSpent }
 import ./playback { Activity }
 import ./session { Times }
 import ./viewing {
-  StalledTime, Measure, Start, Stretch, Viewing, parts_add_up, stalls_begun, starts_begun, time_in,
+  StalledTime, Measure, SettledStartup, Stretch, Viewing, parts_add_up, stalls_begun,
+  startups_begun, time_in,
 }
 
 pub data StallFigures { count: Int = 0, ended_in_leaving: Int = 0 }
@@ -67,13 +68,13 @@ pub fn Tally.add(edit self, viewing: Viewing) {
   }
 
   count_time(edit @times, @periods, viewing.stretches)
-  @add_waits(viewing.stalled_times, viewing.starts)
+  @add_waits(viewing.stalled_times, viewing.startups)
 }
 
 // Counts one player's stalls and startups, and none of its time.
-pub fn Tally.add_waits(edit self, stalled_times: [StalledTime], starts: [Start]) {
+pub fn Tally.add_waits(edit self, stalled_times: [StalledTime], startups: [SettledStartup]) {
   count_stalls(edit @counts, @periods, stalled_times)
-  count_starts(edit @counts, @periods, starts)
+  count_startups(edit @counts, @periods, startups)
   count_stalled_player(edit @stalled_changes, @periods, stalled_times)
 }
 
@@ -112,22 +113,22 @@ fn count_stalls(edit counts: List<Counts>, periods: Periods, stalled_times: [Sta
   }
 }
 
-fn count_starts(edit counts: List<Counts>, periods: Periods, starts: [Start]) {
+fn count_startups(edit counts: List<Counts>, periods: Periods, startups: [SettledStartup]) {
   proved require counts.size == periods.edges.size - 1
   claim counts.size == old counts.size
   claim every measure: Measure {
     every i in 0..counts.size {
       counts[i].amount(measure)
         == (old counts)[i].amount(measure)
-          + starts_begun(starts, measure, periods.edges[i], periods.edges[i + 1])
+          + startups_begun(startups, measure, periods.edges[i], periods.edges[i + 1])
     }
   }
 
-  for start in starts {
-    index = periods.index_of(start.at_ms) else continue
-    match start.wait_ms {
-      some(wait_ms) => counts[index].waits_ms.push(wait_ms)
-      none => counts[index].abandoned += 1
+  for startup in startups {
+    index = periods.index_of(startup.at_ms) else continue
+    match startup.outcome {
+      :completed(wait_ms) => counts[index].waits_ms.push(wait_ms)
+      :abandoned => counts[index].abandoned += 1
     }
   }
 }

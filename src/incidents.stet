@@ -4,7 +4,7 @@ import ./figures { Figures, Tally }
 import ./periods { Periods }
 import ./session { Times }
 import ./survey { Point }
-import ./viewing { StalledTime, Start }
+import ./viewing { StalledTime, SettledStartup }
 
 pub type Threshold = Int where 1 <= it <= 1_000_000
 pub data Thresholds { stall_ppm: Threshold, players: Threshold }
@@ -60,7 +60,11 @@ pub data Incident { from: Moment, to: Moment, figures: Figures, worst_device: Te
 
 // What an incident needs of each player, since the points can't be added up to give a median, a
 // count of different players or a device's share.
-pub data PlayerWaits { device: Text, stalled_times: List<StalledTime>, starts: List<Start> }
+pub data PlayerWaits {
+  device: Text,
+  stalled_times: List<StalledTime>,
+  startups: List<SettledStartup>,
+}
 
 // When each wait began that the player gave up on.
 fn PlayerWaits.loss_times(self) -> List<Int> {
@@ -68,7 +72,7 @@ fn PlayerWaits.loss_times(self) -> List<Int> {
     if each is :stall(stall) and stall.outcome is :left { some(stall.at.ms()) } else { none }
   })
 
-  left + @starts.filter(start => start.wait_ms is none).map(start => start.at_ms)
+  left + @startups.filter(each => each.outcome is :abandoned).map(each => each.at_ms)
 }
 
 pub fn find_incidents(
@@ -106,7 +110,7 @@ pub fn find_incidents(
 
 fn figures_of_waits(periods: Periods, players: [PlayerWaits]) -> List<Figures> {
   var tally = Tally(periods)
-  for player in players { tally.add_waits(player.stalled_times, player.starts) }
+  for player in players { tally.add_waits(player.stalled_times, player.startups) }
   tally.figures()
 }
 

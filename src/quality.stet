@@ -44,7 +44,7 @@ pub fn Quality.of(state: State, scope: Scope, steps: Periods, least: Thresholds)
     waits.push(PlayerWaits {
       device: player.device,
       stalled_times: viewing.stalled_times,
-      starts: viewing.starts,
+      startups: viewing.startups,
     })
   }
 

@@ -7,8 +7,9 @@ import ./stalls { SessionStalls, Stall, ends_in_stall, stall_timings_in, stalls_
 
 pub data Stretch { activity: Activity, from_ms: Int, to_ms: Int } where from_ms <= to_ms
 
-// A startup is dated by its session's beginning. It has no wait if it was abandoned.
-pub data Start { at_ms: Int, wait_ms: Int? }
+// A startup that's over. It's dated by its session's beginning.
+pub data SettledStartup { at_ms: Int, outcome: StartupOutcome }
+pub type StartupOutcome = completed(wait_ms: Int) | abandoned
 
 // The rest of a stall that a silence cut adds to the stall time, and to no count of stalls.
 pub type StalledTime = stall(Stall) | rest_of_stall(from_ms: Int, ms: Int)
@@ -25,7 +26,7 @@ pub fn StalledTime.bounds(self) -> (Int, Int) {
 pub data Viewing {
   stretches: List<Stretch> = [],
   stalled_times: List<StalledTime> = [],
-  starts: List<Start> = [],
+  startups: List<SettledStartup> = [],
 }
 
 pub fn Viewing.of(history: History, now: Moment) -> Viewing {
@@ -65,8 +66,13 @@ fn Viewing.add_session(edit self, session: Session, status: Status) {
 
   at_ms = session.first_ms
   match session.startup {
-    :done => @starts.push(Start { at_ms, wait_ms: session.ms_in(:starting) })
-    :waiting => if status is not :open { @starts.push(Start { at_ms, wait_ms: none }) }
+    :done => @startups.push(SettledStartup {
+      at_ms,
+      outcome: :completed(wait_ms: session.ms_in(:starting)),
+    })
+    :waiting => if status is not :open {
+      @startups.push(SettledStartup { at_ms, outcome: :abandoned })
+    }
     :not_needed => {}
   }
 }
@@ -134,7 +140,7 @@ pub type Measure = time(Activity) | stalls | stalls_left | startups | abandoned
 pub spec fn Viewing.amount(self, measure: Measure, from_ms: Int, to_ms: Int) -> Int {
   if measure is :time(activity) { return time_in(@stretches, activity, from_ms, to_ms) }
   stalls_begun(@stalled_times, measure, from_ms, to_ms)
-    + starts_begun(@starts, measure, from_ms, to_ms)
+    + startups_begun(@startups, measure, from_ms, to_ms)
 }
 
 pub spec fn stalls_begun(
@@ -150,10 +156,15 @@ pub spec fn stalls_begun(
   })
 }
 
-pub spec fn starts_begun(starts: [Start], measure: Measure, from_ms: Int, to_ms: Int) -> Int {
-  starts.count(each => {
+pub spec fn startups_begun(
+  startups: [SettledStartup],
+  measure: Measure,
+  from_ms: Int,
+  to_ms: Int,
+) -> Int {
+  startups.count(each => {
     from_ms <= each.at_ms < to_ms
-      and if each.wait_ms is none { measure is :abandoned } else { measure is :startups }
+      and if each.outcome is :abandoned { measure is :abandoned } else { measure is :startups }
   })
 }
 
