@@ -11,12 +11,15 @@ pub type History {
   pub readonly sessions: List<Session> = [],
   // The player is waiting for `play`, after an `end` or an event 1 that was something else.
   pub readonly is_stopped: Bool = false,
-  // A viewer can seek while the player is stopped, when there's no session to remember it.
+  // A viewer can seek while the player is stopped, when there's no session to remember it. So this
+  // is kept as well as each session's `playback.seek`, and a fresh session starts from it.
   pub readonly seek: Seek = :not_made,
   pub readonly stopped_ms: UnixMs = 0,  // the time of the latest event that's in no session
   // The player has sent `buffer_ready`, and no `buffer_empty`, `seek` or `end` since.
   pub readonly is_buffered: Bool = false,
-  pub readonly last_seq: Seq? = none,  // the latest event's number
+  // The latest event's number, by which `add` sees a gap. `Player.last_seq` has it too, but a
+  // History is also used without a Player. This is none in an old row that's yet to be rebuilt.
+  pub readonly last_seq: Seq? = none,
 }
   claim not (@is_buffered and @seek is :under_way)
   claim @is_stopped or @stopped_ms <= (@sessions.last()?.last_ms else 0)
@@ -60,51 +63,79 @@ pub fn History.add(edit self, event: Event) {
   @last_seq = event.seq
 }
 
+spec fn watched_ms(sessions: [Session]) -> Int {
+  sessions.sum(each => each.last_ms - each.first_ms)
+}
+
 // A wrong guess would preload a stopped player, or turn a seek's buffering into a stall.
 fn History.may_guess_buffer_ready(self) -> Bool {
   latest = @sessions.last() else return false
   not @is_stopped and latest.playback.seek is not :under_way and latest.playback.wait is not :seek
 }
 
-fn History.apply(edit self, event: Event) {
-  at_ms = max(event.at_ms, @latest_ms())
-  @seek = @seek.after(event.kind, at_ms)
-  if event.kind is :buffer_ready { @is_buffered = true }
-  if event.kind is :buffer_empty | :seek | :end { @is_buffered = false }
+// Where an event stands in relation to the player's sessions.
+type Situation =
+  | waiting_for_play
+  | starts_afresh  // It's the `play` that the player was waiting for.
+  | first_heard  // Event 1 is missing and may be a `play`, so whatever came first begins a session.
+  | going_on
+  | back_after_silence
+  | closed_after_silence  // Closing a player that has long been silent isn't another session.
 
-  // Nothing came before event 1, so the viewer hasn't pressed play yet.
-  if event.seq == 1 and @sessions.is_empty() { @is_stopped = true }
-  next = @session_begun_by(event.kind, at_ms)
-
-  // Closing a player that has long been silent isn't another session.
-  is_closed_late = event.kind is :end and next is not none and not @sessions.is_empty()
-  if is_closed_late or (@is_stopped and event.kind is not :play) {
-    @is_stopped = true
-    @stopped_ms = at_ms
-    return
+fn History.situation_of(self, event: Event) -> Situation {
+  // Nothing came before event 1, so the viewer hadn't pressed play yet.
+  if @is_stopped or (event.seq == 1 and @sessions.is_empty()) {
+    return if event.kind is :play { :starts_afresh } else { :waiting_for_play }
   }
 
-  if next is some(session) { @sessions.push(session) }
+  latest = @sessions.last() else return :first_heard
+  if not is_silence(event.at_ms - latest.last_ms) { return :going_on }
+  if event.kind is :end { :closed_after_silence } else { :back_after_silence }
+}
+
+fn History.apply(edit self, as_sent: Event) {
+  event = Event { ..as_sent, at_ms: max(as_sent.at_ms, @latest_ms()) }
+  @track_seek_and_buffer(event)
+  match @situation_of(event) {
+    :waiting_for_play | :closed_after_silence => @stop(event.at_ms)
+    :starts_afresh => @begin(@fresh_session(event.at_ms), event)
+    :first_heard => @begin(Session.new(event.at_ms, Playback(@seek)), event)
+    :going_on => @add_to_latest(event)
+    :back_after_silence => @begin(@session_after_silence(event), event)
+  }
+}
+
+fn History.track_seek_and_buffer(edit self, event: Event) {
+  @seek = @seek.after(event.kind, event.at_ms)
+  if event.kind is :buffer_ready { @is_buffered = true }
+  if event.kind is :buffer_empty | :seek | :end { @is_buffered = false }
+}
+
+fn History.stop(edit self, at_ms: UnixMs) {
+  @is_stopped = true
+  @stopped_ms = at_ms
+}
+
+fn History.begin(edit self, take session: Session, first: Event) {
+  @sessions.push(session)
+  @add_to_latest(first)
+}
+
+fn History.add_to_latest(edit self, event: Event) {
   @sessions[@sessions.size - 1].add(event)
   @is_stopped = event.kind is :end
 }
 
-spec fn watched_ms(sessions: [Session]) -> Int {
-  sessions.sum(each => each.last_ms - each.first_ms)
+fn History.fresh_session(self, at_ms: UnixMs) -> Session {
+  if @is_buffered { Session.preloaded(at_ms, @seek) } else { Session.new(at_ms, Playback(@seek)) }
 }
 
-// Returns none if an event at this time belongs to the latest session.
-fn History.session_begun_by(self, kind: Kind, at_ms: UnixMs) -> Session? {
-  if @is_stopped and @is_buffered { return Session.preloaded(at_ms, @seek) }
-  if @is_stopped { return Session.new(at_ms, Playback(@seek)) }
-
-  // While event 1 is missing, whatever comes first begins a session, since that may be a `play`.
-  latest = @sessions.last() else return Session.new(at_ms, Playback(@seek))
-  if not is_silence(at_ms - latest.last_ms) { return none }
+fn History.session_after_silence(self, first: Event) -> Session {
+  playback = @sessions[@sessions.size - 1].playback
 
   // A viewer who presses play is trying again, so a wait that's still going on counts anew.
-  if kind is :play { return Session.new(at_ms, latest.playback) }
-  Session.resumed(at_ms, latest.playback)
+  if first.kind is :play { return Session.new(first.at_ms, playback) }
+  Session.resumed(first.at_ms, playback)
 }
 
 fn is_silence(gap_ms: Int) -> Bool { gap_ms > max_silence_ms }

@@ -25,6 +25,8 @@ pub fn Seek.after(self, kind: Kind, at_ms: UnixMs) -> Seek {
 pub type Playback {
   pub readonly is_paused: Bool = false,
   pub readonly wait: Wait = :first_frame,
+  // This decides whether buffering is a stall. It stops changing when its session closes, so
+  // `History.seek` is kept too, which carries a seek across an `end`.
   pub readonly seek: Seek = :not_made,
 }
   claim if @seek is :under_way { @wait is :first_frame | :seek }

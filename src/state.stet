@@ -21,6 +21,8 @@ pub data Player {
   device: Device,
   history: History,
   event_count: Int,
+  // The highest number that has arrived, by which late and missing events are told. `history` keeps
+  // its own for reading gaps, but that was added later, and only this one is in every stored row.
   last_seq: Int,
   next_seq: Int,  // the lowest number that hasn't arrived
   unknown_events: Int = 0,
