@@ -72,7 +72,7 @@ pub fn Audience.of_broadcast(state: State, broadcast: Str, device: Text?) -> Aud
     player = row.value()
     prove identical(unread.get(row.key()), some(player))
     spec unread = unread.without(row.key())
-    if device is some(name) and name != player.device { continue }
+    if not player.is_on(device) { continue }
     add_stays(edit stays, player.history)
   }
 

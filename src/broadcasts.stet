@@ -3,6 +3,7 @@ import error
 import json { Json }
 import server/http { Request, Response }
 import server/verbs { Verbs }
+import ./queries { PageSize }
 import ./staff { Staff }
 import ./state { database, Broadcast, BroadcastId, Title }
 
@@ -22,7 +23,6 @@ fn view(id: Str, broadcast: Broadcast) -> BroadcastView {
   }
 }
 
-type PageSize = Int where 1 <= it <= 500
 data Wanted is http.Query { cursor: Text = "", limit: PageSize = 100 }
 
 data BroadcastPage { broadcasts: List<BroadcastView>, next: Text? }

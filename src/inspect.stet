@@ -6,6 +6,7 @@ import server/http { Request }
 import server/verbs { Verbs }
 import ./history { Status }
 import ./playback { Activity }
+import ./queries { PageSize, check_range }
 import ./session { Session, Startup, Times }
 import ./staff { Engineer }
 import ./stalls { Outcome, Stall, stalls_in, stalls_with }
@@ -61,8 +62,6 @@ fn show_player(_: Engineer, request: Request, broadcast: BroadcastId, id: Uuid) 
   })
 }
 
-type PageSize = Int where 1 <= it <= 500
-
 data StallFilter is http.Query {
   outcome: Outcome?,
   device: Text?,
@@ -92,14 +91,12 @@ fn list_stalls(
   now = Clock.now()
   database.read(request, state => {
     if not state.broadcasts.has(broadcast) { fail error.not_found() }
-    if filter.from is some(from) and filter.to is some(to) and to.ms() <= from.ms() {
-      fail error.bad_request("to has to be after from")
-    }
+    if filter.from is some(from) and filter.to is some(to) { check_range(from, to) }
 
     page = state.players.all()
       .under(broadcast)
       .page(filter.cursor, filter.limit, ((_, id), player) => {
-        if filter.device is some(device) and device != player.device { return none }
+        if not player.is_on(filter.device) { return none }
         var found = stalls_with(filter.outcome, player.history, now)
         found.retain(stall => filter.is_in_range(stall))
         if found.is_empty() { return none }

@@ -38,7 +38,7 @@ pub fn Quality.of(state: State, scope: Scope, steps: Periods, least: Thresholds)
   var survey = Survey(steps), waits = List<PlayerWaits>()
   for row in state.players.all().under(scope.broadcast) {
     player = row.value()
-    if scope.device is some(device) and device != player.device { continue }
+    if not player.is_on(scope.device) { continue }
     viewing = Viewing.of(player.history, scope.now)
     survey.add(player.device, viewing)
     waits.push(PlayerWaits {

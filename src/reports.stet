@@ -7,8 +7,9 @@ import ./audience { Audience, Peak, Point }
 import ./incidents { Threshold, Thresholds }
 import ./periods { Periods }
 import ./quality { Quality, Scope }
+import ./queries { SteppedRange, StepsWanted }
 import ./staff { Engineer, Staff, is_engineer }
-import ./state { database, Broadcast, BroadcastId }
+import ./state { database, BroadcastId }
 import ./totals { Totals }
 
 pub fn add_routes(edit router: http.Router<Text>) {
@@ -62,22 +63,6 @@ fn list_devices(
 const max_curve_points = 100_000
 const max_quality_points = 10_000
 
-type StepSeconds = Int where 1 <= it <= 86_400
-data CurveWanted is http.Query { from: Moment?, to: Moment?, step_seconds: StepSeconds = 60 }
-data CurveRange { from_ms: Int, to_ms: Int, step_ms: Int }
-
-fn CurveWanted.range(self, listing: Broadcast, max_points: Int) -> CurveRange {
-  from_ms = (@from else listing.starts_at).ms()
-  to_ms = (@to else listing.ends_at).ms()
-  step_ms = @step_seconds * 1000
-  if to_ms <= from_ms { fail error.bad_request("to has to be after from") }
-  if to_ms - from_ms > step_ms * max_points {
-    fail error.bad_request("That's over {max_points} points.", code: "too_many_points")
-  }
-
-  CurveRange { from_ms, to_ms, step_ms }
-}
-
 data AudienceWanted is http.Query { device: Text? }
 data Curve is Json { peak: Peak, points: List<Point> }
 
@@ -85,10 +70,11 @@ fn show_audience(
   caller: Staff,
   request: Request,
   broadcast: BroadcastId,
-  curve: CurveWanted,
+  steps: StepsWanted,
   wanted: AudienceWanted,
 ) -> Curve {
-  // Only an engineer gets a device's curve.
+  // Only an engineer, whose role is 2, gets a device's curve. The number is written out so that a
+  // slip in `is_engineer` or `engineer_role` breaks this claim, and doesn't change it too.
   claim if wanted.device is not none and caller.role < 2 { fails }
 
   if wanted.device is not none and not is_engineer(caller) {
@@ -97,7 +83,7 @@ fn show_audience(
 
   database.read(request, state => {
     listing = error.found(state.broadcasts.get(broadcast))
-    CurveRange { from_ms, to_ms, step_ms } = curve.range(listing, max_curve_points)
+    SteppedRange { from_ms, to_ms, step_ms } = steps.range(listing, max_curve_points)
 
     viewers = Audience.of_broadcast(state, broadcast, wanted.device)
     Curve { peak: viewers.peak(from_ms, to_ms), points: viewers.curve(from_ms, to_ms, step_ms) }
@@ -115,13 +101,13 @@ fn show_quality(
   _: Engineer,
   request: Request,
   broadcast: BroadcastId,
-  curve: CurveWanted,
+  steps: StepsWanted,
   wanted: QualityWanted,
 ) -> Quality {
   now = Clock.now()
   database.read(request, state => {
     listing = error.found(state.broadcasts.get(broadcast))
-    CurveRange { from_ms, to_ms, step_ms } = curve.range(listing, max_quality_points)
+    SteppedRange { from_ms, to_ms, step_ms } = steps.range(listing, max_quality_points)
 
     scope = Scope { broadcast, device: wanted.device, now }
     least = Thresholds { stall_ppm: wanted.threshold_ppm, players: wanted.min_players }

@@ -30,6 +30,9 @@ pub data Player {
 
 pub fn Player.missing_events(self) -> Int { @last_seq - @event_count }
 
+// The name has to match exactly. If no device is asked for, every player matches.
+pub fn Player.is_on(self, device: Text?) -> Bool { device is none or device == @device }
+
 // Keyed by the broadcast, the player and the event's number.
 pub type Events = store.Table<(Text, Uuid, Int), Event, store.OnDisk>
 
