@@ -131,9 +131,9 @@ pub fn Audience.peak(self, from_ms: Int, to_ms: Int) -> Peak {
 }
 
 // `peak_viewers` is the most at any moment from this point until the next.
-pub data Point is Json { at: Moment, viewers: Int, peak_viewers: Int }
+pub data AudiencePoint is Json { at: Moment, viewers: Int, peak_viewers: Int }
 
-pub fn Audience.curve(self, from_ms: Int, to_ms: Int, step_ms: Int) -> List<Point> {
+pub fn Audience.curve(self, from_ms: Int, to_ms: Int, step_ms: Int) -> List<AudiencePoint> {
   require step_ms > 0
 
   // The range alone decides the points, and each has the viewers at its moment.
@@ -141,12 +141,12 @@ pub fn Audience.curve(self, from_ms: Int, to_ms: Int, step_ms: Int) -> List<Poin
   claim every index, point in result { point.at.ms() == from_ms + index * step_ms }
   claim every point in result { point.viewers == @viewers_at(point.at.ms()) }
 
-  var points = List<Point>(), at_ms = from_ms
+  var points = List<AudiencePoint>(), at_ms = from_ms
   while at_ms < to_ms {
     invariant if from_ms < to_ms { at_ms == min(from_ms + points.size * step_ms, to_ms) }
 
     next_ms = min(at_ms + step_ms, to_ms)
-    points.push(Point {
+    points.push(AudiencePoint {
       at: Moment.from_ms(at_ms),
       viewers: @viewers_at(at_ms),
       peak_viewers: @peak(at_ms, next_ms).viewers,

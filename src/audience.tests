@@ -10,10 +10,10 @@ test "a curve agrees with a count of the viewers at each millisecond" (
   stays = pairs.map(((a, b)) => Stay { from_ms: min(a, b), to_ms: max(a, b) })
   counts = List.filled_by(21, ms => stays.count(stay => stay.from_ms <= ms < stay.to_ms))
 
-  var expected = List<Point>()
+  var expected = List<AudiencePoint>()
   for ms in from_ms..to_ms {
     if (ms - from_ms) % step_ms == 0 {
-      expected.push(Point { at: Moment.from_ms(ms), viewers: counts[ms], peak_viewers: 0 })
+      expected.push(AudiencePoint { at: Moment.from_ms(ms), viewers: counts[ms], peak_viewers: 0 })
     }
 
     edit point = expected[expected.size - 1]

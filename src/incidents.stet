@@ -3,13 +3,13 @@ import ./device_stalls { DeviceStalls }
 import ./figures { Figures, Tally }
 import ./periods { Periods }
 import ./session { Times }
-import ./survey { Point }
+import ./survey { QualityPoint }
 import ./viewing { StalledTime, SettledStartup }
 
 pub type Threshold = Int where 1 <= it <= 1_000_000
 pub data Thresholds { stall_ppm: Threshold, players: Threshold }
 
-fn is_bad(point: Point, least: Thresholds) -> Bool {
+fn is_bad(point: QualityPoint, least: Thresholds) -> Bool {
   has_much_stall_time(point.figures, least) or has_many_losses(point.figures, least)
 }
 
@@ -28,7 +28,7 @@ fn has_many_losses(figures: Figures, least: Thresholds) -> Bool {
 // The points from number `first` up to, but not including, number `end`.
 data Run { first: Int, end: Int }
 
-fn bad_runs(points: [Point], least: Thresholds) -> List<Run> {
+fn bad_runs(points: [QualityPoint], least: Thresholds) -> List<Run> {
   claim are_bad_runs(result, points, points.size, least)
 
   var runs = List<Run>()
@@ -45,7 +45,7 @@ fn bad_runs(points: [Point], least: Thresholds) -> List<Run> {
 }
 
 // The runs are apart and in order, and cover just the bad ones of the first `count` points.
-spec fn are_bad_runs(runs: [Run], points: [Point], count: Int, least: Thresholds) -> Bool {
+spec fn are_bad_runs(runs: [Run], points: [QualityPoint], count: Int, least: Thresholds) -> Bool {
   (every run in runs { 0 <= run.first < run.end <= count })
     and (every j in 0..runs.size {
       every i in 0..j { runs[i].end < runs[j].first }
@@ -77,7 +77,7 @@ fn PlayerWaits.loss_times(self) -> List<Int> {
 
 pub fn find_incidents(
   steps: Periods,
-  points: [Point],
+  points: [QualityPoint],
   least: Thresholds,
   players: [PlayerWaits],
 ) -> List<Incident> {
@@ -145,7 +145,7 @@ fn devices_with_most_losses(periods: Periods, players: [PlayerWaits]) -> List<Te
   })
 }
 
-fn total_times(points: [Point]) -> Times {
+fn total_times(points: [QualityPoint]) -> Times {
   var times = Times {}
   for point in points { times = times.plus(point.figures.times) }
   times
@@ -162,7 +162,7 @@ pub spec fn are_apart(incidents: [Incident]) -> Bool {
 pub spec fn cover_the_bad_points(
   incidents: [Incident],
   steps: Periods,
-  points: [Point],
+  points: [QualityPoint],
   least: Thresholds,
 ) -> Bool {
   every index in 0..min(points.size, steps.edges.size - 1) {
@@ -178,7 +178,7 @@ pub spec fn cover_the_bad_points(
   }
 }
 
-spec fn reaches(point: Point, least: Thresholds) -> Bool {
+spec fn reaches(point: QualityPoint, least: Thresholds) -> Bool {
   losses = point.figures.amount(:stalls_left) + point.figures.amount(:abandoned)
   waits = point.figures.amount(:stalls)
     + point.figures.amount(:startups)

@@ -1,7 +1,7 @@
 // A slow, plain version of the rules in README.md, which calls none of the real code. It keeps no
 // state, and answers each question by looking back over the events.
 import json { Json }
-import ./audience { Peak, Point }
+import ./audience { Peak, AudiencePoint }
 import ./event { Event, Kind }
 import ./figures { StallFigures, StartupFigures }
 import ./incidents { Thresholds }
@@ -235,7 +235,7 @@ pub fn model_totals(players: [ModelPlayer], now_ms: Int) -> ModelTotals {
   }
 }
 
-pub data ModelCurve is Json { peak: Peak, points: List<Point> }
+pub data ModelCurve is Json { peak: Peak, points: List<AudiencePoint> }
 
 fn model_viewers(players: [ModelPlayer], at_ms: Int) -> Int {
   players.count(player => player.sessions.any(each => each.first_ms <= at_ms < each.last_ms))
@@ -252,7 +252,7 @@ fn model_peak(players: [ModelPlayer], from_ms: Int, to_ms: Int) -> Peak {
 pub fn model_curve(players: [ModelPlayer], from_ms: Int, to_ms: Int, step_ms: Int) -> ModelCurve {
   points = List.filled_by((to_ms - from_ms).ceil_div(step_ms), index => {
     at_ms = from_ms + index * step_ms
-    Point {
+    AudiencePoint {
       at: Moment.from_ms(at_ms),
       viewers: model_viewers(players, at_ms),
       peak_viewers: model_peak(players, at_ms, min(at_ms + step_ms, to_ms)).viewers,

@@ -6,7 +6,7 @@ import ./incidents {
 }
 import ./periods { Periods }
 import ./state { State }
-import ./survey { DeviceFigures, Point, Survey }
+import ./survey { DeviceFigures, QualityPoint, Survey }
 import ./viewing { Measure, Viewing }
 
 // The players that a report covers, and the time that decides which of their sessions are open.
@@ -14,7 +14,7 @@ pub data Scope { broadcast: Text, device: Text?, now: Moment }
 
 pub data Quality is Json {
   overall: Figures,
-  points: List<Point>,
+  points: List<QualityPoint>,
   device_count: Int,
   devices: List<DeviceFigures>,
   incidents: List<Incident>,

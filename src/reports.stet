@@ -3,7 +3,7 @@ import error
 import json { Json }
 import server/http { Request }
 import server/verbs { Verbs }
-import ./audience { Audience, Peak, Point }
+import ./audience { Audience, Peak, AudiencePoint }
 import ./incidents { Threshold, Thresholds }
 import ./periods { Periods }
 import ./quality { Quality, Scope }
@@ -64,7 +64,7 @@ const max_curve_points = 100_000
 const max_quality_points = 10_000
 
 data AudienceWanted is http.Query { device: Text? }
-data Curve is Json { peak: Peak, points: List<Point> }
+data Curve is Json { peak: Peak, points: List<AudiencePoint> }
 
 fn show_audience(
   caller: Staff,

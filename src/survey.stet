@@ -3,7 +3,7 @@ import ./figures { Figures, Tally }
 import ./periods { Periods }
 import ./viewing { Measure, Viewing }
 
-pub data Point { at: Moment, figures: Figures }
+pub data QualityPoint { at: Moment, figures: Figures }
 pub data DeviceFigures { device: Text, figures: Figures }
 
 pub type Survey { whole: Tally, by_step: Tally, by_device: Map<Text, Tally> = Map() }
@@ -34,13 +34,13 @@ pub fn Survey.overall(self) -> Figures {
   @whole.figures()[0]
 }
 
-pub fn Survey.points(self) -> List<Point> {
+pub fn Survey.points(self) -> List<QualityPoint> {
   claim every measure: Measure {
     result.sum(each => each.figures.amount(measure)) == @total(measure)
   }
 
   figures = @by_step.figures()
-  List.filled_by(figures.size, index => Point {
+  List.filled_by(figures.size, index => QualityPoint {
     at: Moment.from_ms(@by_step.periods.edges[index]),
     figures: figures[index],
   })
