@@ -37,7 +37,8 @@ test "a startup isn't abandoned while its session is open" {
 
 test "a million players can each stall for a day" {
   times = Times { playing_ms: 2_000_000 * 86_400_000, stalled_ms: 1_000_000 * 86_400_000 }
-  expect figures_of([0, 10], [])[0].with_times(times).stall_ppm == 333_333
+  no_waits = WaitTally(Periods.steps(0, 10, 10)).figures()[0]
+  expect Figures.of(times, no_waits).stall_ppm == 333_333
 }
 
 // These fall on the ends of sessions and stalls, and a millisecond to either side.

@@ -1,10 +1,11 @@
 // Finds the times when playback went wrong, and what happened in each.
 import ./device_stalls { DeviceStalls }
-import ./figures { Figures, Tally }
+import ./figures { Figures }
 import ./periods { Periods }
 import ./session { Times }
 import ./survey { QualityPoint }
 import ./viewing { StalledTime, SettledStartup }
+import ./waits { WaitFigures, WaitTally }
 
 pub type Threshold = Int where 1 <= it <= 1_000_000
 pub data Thresholds { stall_ppm: Threshold, players: Threshold }
@@ -91,7 +92,7 @@ pub fn find_incidents(
   var edges = List<Int>()
   for run in runs { edges += [steps.edges[run.first], steps.edges[run.end]] }
   periods = Periods(edges, steps.step_ms)
-  figures = figures_of_waits(periods, players)
+  waits = figures_of_waits(periods, players)
   most_stalled = devices_with_most_stall_time(periods, players)
   most_lost = devices_with_most_losses(periods, players)
 
@@ -102,15 +103,15 @@ pub fn find_incidents(
     Incident {
       from: Moment.from_ms(steps.edges[first]),
       to: Moment.from_ms(steps.edges[end]),
-      figures: figures[2 * index].with_times(total_times(points[first..end])),
+      figures: Figures.of(total_times(points[first..end]), waits[2 * index]),
       worst_device: worst else panic("a bad point has stall time or losses"),
     }
   })
 }
 
-fn figures_of_waits(periods: Periods, players: [PlayerWaits]) -> List<Figures> {
-  var tally = Tally(periods)
-  for player in players { tally.add_waits(player.stalled_times, player.startups) }
+fn figures_of_waits(periods: Periods, players: [PlayerWaits]) -> List<WaitFigures> {
+  var tally = WaitTally(periods)
+  for player in players { tally.add(periods, player.stalled_times, player.startups) }
   tally.figures()
 }
 

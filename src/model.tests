@@ -3,12 +3,12 @@
 import json { Json }
 import ./audience { Peak, AudiencePoint }
 import ./event { Event, Kind }
-import ./figures { StallFigures, StartupFigures }
 import ./incidents { Thresholds }
 import ./playback { Activity }
 import ./session { Times }
 import ./stalls { Stall }
 import ./totals { Stalls, Startups }
+import ./waits { StallFigures, StartupFigures }
 
 // An event, at the time that it's taken to have happened.
 data Heard { at_ms: Int, kind: Kind }
