@@ -2,20 +2,35 @@
 // both, so a device is only looked at in the periods where one of its stalls begins or ends.
 import sorted { SortedMap }
 import ./periods { Change, Periods }
-import ./viewing { StalledTime }
+import ./viewing { PlayerWaits, StalledTime }
+
+pub fn devices_with_most_stall_time(periods: Periods, players: [PlayerWaits]) -> List<Text?> {
+  // There may be a million names, so only those of players that stalled are sorted.
+  var names = Set<Text>()
+  for player in players {
+    if not player.stalled_times.is_empty() { names.add(player.device) }
+  }
+
+  var by_device = DeviceStalls(periods, names.keys())
+  for player in players {
+    if not player.stalled_times.is_empty() { by_device.add(player.device, player.stalled_times) }
+  }
+
+  by_device.worst_by_period()
+}
 
 // A device's number is its place in `names`, so the lower number wins a tie.
-pub type DeviceStalls {
+type DeviceStalls {
   periods: Periods,
   names: List<Text>,
   changes: List<Map<Int, Change>>,  // for each period, by the device's number
 }
 
-pub fn DeviceStalls.new(periods: Periods, devices: [Text]) -> DeviceStalls {
+fn DeviceStalls.new(periods: Periods, devices: [Text]) -> DeviceStalls {
   DeviceStalls { periods, names: devices.sorted(), changes: List.filled(periods.count(), Map()) }
 }
 
-pub fn DeviceStalls.add(edit self, device: Str, stalled_times: [StalledTime]) {
+fn DeviceStalls.add(edit self, device: Str, stalled_times: [StalledTime]) {
   number = @names.partition_point(name => name < device)
   if @names.get(number) != device { panic("the device is one of those that were named") }
 
@@ -32,7 +47,7 @@ fn DeviceStalls.note(edit self, number: Int, at_ms: Int, count: Int) {
 }
 
 // A period with no stall time has no worst device.
-pub fn DeviceStalls.worst_by_period(self) -> List<Text?> {
+fn DeviceStalls.worst_by_period(self) -> List<Text?> {
   var worst = List<Text?>(), stalled = StalledPlayers { counts: List.filled(@names.size, 0) }
   for index, changes in @changes {
     length_ms = @periods.length_ms(index)

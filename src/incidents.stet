@@ -1,10 +1,11 @@
 // Finds the times when playback went wrong, and what happened in each.
-import ./device_stalls { DeviceStalls }
+import ./device_stalls { devices_with_most_stall_time }
 import ./figures { Figures }
+import ./losses { devices_with_most_losses, losses_in }
 import ./periods { Periods }
 import ./session { Times }
 import ./survey { QualityPoint }
-import ./viewing { StalledTime, SettledStartup }
+import ./viewing { PlayerWaits }
 import ./waits { WaitFigures, WaitTally }
 
 pub type Threshold = Int where 1 <= it <= 1_000_000
@@ -19,9 +20,8 @@ fn has_much_stall_time(figures: Figures, least: Thresholds) -> Bool {
   stall_ppm >= least.stall_ppm and figures.stalled_players >= least.players
 }
 
-// A loss is a wait that its viewer gave up on. An outage may cause those and no stall time at all.
 fn has_many_losses(figures: Figures, least: Thresholds) -> Bool {
-  losses = figures.stalls.ended_in_leaving + figures.startups.abandoned
+  losses = losses_in(figures)
   waits = figures.stalls.count + figures.startups.count + figures.startups.abandoned
   losses >= least.players and 4 * losses >= waits
 }
@@ -58,23 +58,6 @@ spec fn are_bad_runs(runs: [Run], points: [QualityPoint], count: Int, least: Thr
 }
 
 pub data Incident { from: Moment, to: Moment, figures: Figures, worst_device: Text }
-
-// What an incident needs of each player, since the points can't be added up to give a median, a
-// count of different players or a device's share.
-pub data PlayerWaits {
-  device: Text,
-  stalled_times: List<StalledTime>,
-  startups: List<SettledStartup>,
-}
-
-// When each wait began that the player gave up on.
-fn PlayerWaits.loss_times(self) -> List<Int> {
-  left = @stalled_times.filter_map(each => {
-    if each is :stall(stall) and stall.outcome is :left { some(stall.at.ms()) } else { none }
-  })
-
-  left + @startups.filter(each => each.outcome is :abandoned).map(each => each.at_ms)
-}
 
 pub fn find_incidents(
   steps: Periods,
@@ -113,37 +96,6 @@ fn figures_of_waits(periods: Periods, players: [PlayerWaits]) -> List<WaitFigure
   var tally = WaitTally(periods)
   for player in players { tally.add(periods, player.stalled_times, player.startups) }
   tally.figures()
-}
-
-fn devices_with_most_stall_time(periods: Periods, players: [PlayerWaits]) -> List<Text?> {
-  // There may be a million names, so only those of players that stalled are sorted.
-  var names = Set<Text>()
-  for player in players {
-    if not player.stalled_times.is_empty() { names.add(player.device) }
-  }
-
-  var by_device = DeviceStalls(periods, names.keys())
-  for player in players {
-    if not player.stalled_times.is_empty() { by_device.add(player.device, player.stalled_times) }
-  }
-
-  by_device.worst_by_period()
-}
-
-// A tie goes by name, and a period with no losses has no such device.
-fn devices_with_most_losses(periods: Periods, players: [PlayerWaits]) -> List<Text?> {
-  var losses = List.filled(periods.count(), Map<Text, Int>())
-  for player in players {
-    for at_ms in player.loss_times() {
-      index = periods.index_of(at_ms) else continue
-      losses[index].increment(player.device)
-    }
-  }
-
-  losses.map(by_device => {
-    most = try by_device.entry_list().min_by(each => (-each.value, each.key[..]))
-    some(copy most.key)
-  })
 }
 
 fn total_times(points: [QualityPoint]) -> Times {

@@ -1,13 +1,11 @@
 // Makes the quality report from a broadcast's stored players.
 import json { Json }
 import ./figures { Figures }
-import ./incidents {
-  Incident, PlayerWaits, Thresholds, are_apart, cover_the_bad_points, find_incidents,
-}
+import ./incidents { Incident, Thresholds, are_apart, cover_the_bad_points, find_incidents }
 import ./periods { Periods }
 import ./state { State }
 import ./survey { DeviceFigures, QualityPoint, Survey }
-import ./viewing { Measure, Viewing }
+import ./viewing { Measure, PlayerWaits, Viewing }
 
 // The players that a report covers, and the time that decides which of their sessions are open.
 pub data Scope { broadcast: Text, device: Text?, now: Moment }

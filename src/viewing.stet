@@ -29,6 +29,14 @@ pub data Viewing {
   startups: List<SettledStartup> = [],
 }
 
+// What an incident needs of each player, since the points can't be added up to give a median, a
+// count of different players or a device's share.
+pub data PlayerWaits {
+  device: Text,
+  stalled_times: List<StalledTime>,
+  startups: List<SettledStartup>,
+}
+
 pub fn Viewing.of(history: History, now: Moment) -> Viewing {
   claim every measure: Measure {
     every from_ms: Int {
