@@ -53,7 +53,7 @@ spec fn are_bad_runs(runs: [Run], points: [QualityPoint], count: Int, least: Thr
     })
     and every index, point in points {
       (any run in runs { run.first <= index < run.end })
-        == (index < count and reaches(point, least))
+        == (index < count and should_be_in_incident(point, least))
     }
 }
 
@@ -71,31 +71,50 @@ pub fn find_incidents(
   runs = bad_runs(points, least)
   if runs.is_empty() { return [] }
 
-  // The periods are the incidents and the gaps between them, in turn.
-  var edges = List<Int>()
-  for run in runs { edges += [steps.edges[run.first], steps.edges[run.end]] }
-  periods = Periods(edges, steps.step_ms)
-  waits = figures_of_waits(periods, players)
-  most_stalled = devices_with_most_stall_time(periods, players)
-  most_lost = devices_with_most_losses(periods, players)
-
-  List.filled_by(runs.size, index => {
-    Run { first, end } = runs[index]
-    is_stalling = points[first..end].any(point => has_much_stall_time(point.figures, least))
-    worst = if is_stalling { most_stalled[2 * index] } else { most_lost[2 * index] }
+  periods = periods_of(runs, steps)
+  by_period = findings_by_period(periods, players)
+  runs.map(run => {
+    (from_ms, to_ms) = (steps.edges[run.first], steps.edges[run.end])
+    bad_points = points[run.first..run.end]
+    findings = by_period[periods.index_of(from_ms) else panic("each run has a period")]
     Incident {
-      from: Moment.from_ms(steps.edges[first]),
-      to: Moment.from_ms(steps.edges[end]),
-      figures: Figures.of(total_times(points[first..end]), waits[2 * index]),
-      worst_device: worst else panic("a bad point has stall time or losses"),
+      from: Moment.from_ms(from_ms),
+      to: Moment.from_ms(to_ms),
+      figures: Figures.of(total_times(bad_points), findings.waits),
+      worst_device: findings.worst_device(bad_points, least),
     }
   })
 }
 
-fn figures_of_waits(periods: Periods, players: [PlayerWaits]) -> List<WaitFigures> {
+// A period for each run. Periods can't skip any time, so there's also one between each two runs.
+fn periods_of(runs: [Run], steps: Periods) -> Periods {
+  var edges = List<Int>()
+  for run in runs { edges += [steps.edges[run.first], steps.edges[run.end]] }
+  Periods(edges, steps.step_ms)
+}
+
+// What the players' waits come to in one period, and which devices had the most of each harm.
+data Findings { waits: WaitFigures, most_stall_time: Text?, most_losses: Text? }
+
+fn findings_by_period(periods: Periods, players: [PlayerWaits]) -> List<Findings> {
   var tally = WaitTally(periods)
   for player in players { tally.add(periods, player.stalled_times, player.startups) }
-  tally.figures()
+  waits = tally.figures()
+  most_stall_time = devices_with_most_stall_time(periods, players)
+  most_losses = devices_with_most_losses(periods, players)
+
+  List.filled_by(periods.count(), index => Findings {
+    waits: waits[index],
+    most_stall_time: most_stall_time[index],
+    most_losses: most_losses[index],
+  })
+}
+
+// Stall time decides if it made any of the incident's points bad, and otherwise losses do.
+fn Findings.worst_device(self, bad_points: [QualityPoint], least: Thresholds) -> Text {
+  is_stalling = bad_points.any(point => has_much_stall_time(point.figures, least))
+  worst = if is_stalling { @most_stall_time } else { @most_losses }
+  worst else panic("a bad point has stall time or losses")
 }
 
 fn total_times(points: [QualityPoint]) -> Times {
@@ -119,7 +138,7 @@ pub spec fn cover_the_bad_points(
   least: Thresholds,
 ) -> Bool {
   every index in 0..min(points.size, steps.edges.size - 1) {
-    if reaches(points[index], least) {
+    if should_be_in_incident(points[index], least) {
       any each in incidents {
         each.from.ms() <= steps.edges[index] and steps.edges[index + 1] <= each.to.ms()
       }
@@ -131,7 +150,8 @@ pub spec fn cover_the_bad_points(
   }
 }
 
-spec fn reaches(point: QualityPoint, least: Thresholds) -> Bool {
+// The rule for a bad point. It's kept apart from `is_bad`, so that one slip can't change both.
+spec fn should_be_in_incident(point: QualityPoint, least: Thresholds) -> Bool {
   losses = point.figures.amount(:stalls_left) + point.figures.amount(:abandoned)
   waits = point.figures.amount(:stalls)
     + point.figures.amount(:startups)
