@@ -1,9 +1,10 @@
 // Works out the quality figures for each of some periods.
 import json { Json }
+import ./measures { Measure }
 import ./periods { Periods, TimeSpent }
 import ./playback { Activity }
 import ./session { Times }
-import ./viewing { Measure, Stretch, Viewing, parts_add_up, time_in }
+import ./viewing { Stretch, Viewing, parts_add_up, time_in }
 import ./waits { StallFigures, StartupFigures, WaitFigures, WaitTally }
 
 pub type Figures {

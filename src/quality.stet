@@ -2,10 +2,11 @@
 import json { Json }
 import ./figures { Figures }
 import ./incidents { Incident, Thresholds, are_apart, cover_the_bad_points, find_incidents }
+import ./measures { Measure }
 import ./periods { Periods }
 import ./state { State }
 import ./survey { DeviceFigures, QualityPoint, Survey }
-import ./viewing { Measure, PlayerWaits, Viewing }
+import ./viewing { PlayerWaits, Viewing }
 
 // The players that a report covers, and the time that decides which of their sessions are open.
 pub data Scope { broadcast: Text, device: Text?, now: Moment }

@@ -1,7 +1,8 @@
 // Cuts the same players' figures three ways: over the whole range, by step and by device.
 import ./figures { Figures, Tally }
+import ./measures { Measure }
 import ./periods { Periods }
-import ./viewing { Measure, Viewing }
+import ./viewing { Viewing }
 
 pub data QualityPoint { at: Moment, figures: Figures }
 pub data DeviceFigures { device: Text, figures: Figures }

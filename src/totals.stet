@@ -1,10 +1,10 @@
 // Adds up the sessions of a broadcast, or of one kind of device.
 import json { Json }
 import ./history { History, Status }
+import ./measures { Measure, session_amount, whole_amount }
 import ./session { Session, Times }
 import ./stalls { ends_in_stall, stall_timings, stall_timings_in, stalled_ms, stalls_in }
 import ./state { Player }
-import ./viewing { Measure, session_amount, whole_amount }
 
 pub data Startups {
   count: Int = 0,  // those that reached a first frame

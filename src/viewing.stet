@@ -1,9 +1,10 @@
 // What one player's sessions add to a quality report, with each part at its place in time.
 import ./history { History, Status }
+import ./measures { Measure, session_amount, whole_amount }
 import ./periods { overlap_ms }
 import ./playback { Activity }
 import ./session { Session }
-import ./stalls { SessionStalls, Stall, ends_in_stall, stall_timings_in, stalls_in }
+import ./stalls { SessionStalls, Stall, stalls_in }
 
 pub data Stretch { activity: Activity, from_ms: Int, to_ms: Int } where from_ms <= to_ms
 
@@ -141,9 +142,6 @@ fn add_stalled_times(edit stalled_times: List<StalledTime>, session: Session, st
   }
 }
 
-// The figures that add up across periods and players. Only claims use this.
-pub type Measure = time(Activity) | stalls | stalls_left | startups | abandoned
-
 // What the player should add to a figure, for a period.
 pub spec fn Viewing.amount(self, measure: Measure, from_ms: Int, to_ms: Int) -> Int {
   if measure is :time(activity) { return time_in(@stretches, activity, from_ms, to_ms) }
@@ -215,23 +213,5 @@ spec fn has_added(before: [Stretch], after: [Stretch], session: Session, count: 
         }
       }
     }
-  }
-}
-
-// What a player's first `count` sessions add to a figure, if none of them is cut.
-pub spec fn whole_amount(history: History, count: Int, now: Moment, measure: Measure) -> Int {
-  last = history.sessions.get(count - 1) else return 0
-  whole_amount(history, count - 1, now, measure)
-    + session_amount(last, history.status(count - 1, now), measure)
-}
-
-pub spec fn session_amount(session: Session, status: Status, measure: Measure) -> Int {
-  match measure {
-    :time(activity) =>
-      session.spans.sum(span => if span.activity == activity { span.ms } else { 0 })
-    :stalls => stall_timings_in(session).size
-    :stalls_left => Int(status is not :open and ends_in_stall(session))
-    :startups => Int(session.startup is :done)
-    :abandoned => Int(status is not :open and session.startup is :waiting)
   }
 }

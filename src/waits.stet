@@ -1,7 +1,8 @@
 // Counts the stalls and startups in each of some periods.
 import json { Json }
+import ./measures { Measure }
 import ./periods { Periods }
-import ./viewing { Measure, SettledStartup, StalledTime, stalls_begun, startups_begun }
+import ./viewing { SettledStartup, StalledTime, stalls_begun, startups_begun }
 
 pub data StallFigures { count: Int = 0, ended_in_leaving: Int = 0 }
 

@@ -1,9 +1,10 @@
 // The quality report agrees with the totals. The server doesn't call this.
+import ../measures { Measure }
 import ../periods { Periods }
 import ../state { Player }
 import ../survey { Survey }
 import ../totals { Totals }
-import ../viewing { Measure, Viewing, is_within }
+import ../viewing { Viewing, is_within }
 
 // If the range holds the first and last events of every session, its times and counts are the
 // totals'.
