@@ -96,34 +96,27 @@ fn History.situation_of(self, event: Event) -> Situation {
 fn History.apply(edit self, as_sent: Event) {
   event = Event { ..as_sent, at_ms: max(as_sent.at_ms, @latest_ms()) }
   @track_seek_and_buffer(event)
+
   match @situation_of(event) {
-    :waiting_for_play | :closed_after_silence => @stop(event.at_ms)
-    :starts_afresh => @begin(@fresh_session(event.at_ms), event)
-    :first_heard => @begin(Session.new(event.at_ms, Playback(@seek)), event)
-    :going_on => @add_to_latest(event)
-    :back_after_silence => @begin(@session_after_silence(event), event)
+    :waiting_for_play | :closed_after_silence => {
+      @is_stopped = true
+      @stopped_ms = event.at_ms
+      return
+    }
+    :starts_afresh => @sessions.push(@fresh_session(event.at_ms))
+    :first_heard => @sessions.push(Session.new(event.at_ms, Playback(@seek)))
+    :back_after_silence => @sessions.push(@session_after_silence(event))
+    :going_on => {}
   }
+
+  @sessions[@sessions.size - 1].add(event)
+  @is_stopped = event.kind is :end
 }
 
 fn History.track_seek_and_buffer(edit self, event: Event) {
   @seek = @seek.after(event.kind, event.at_ms)
   if event.kind is :buffer_ready { @is_buffered = true }
   if event.kind is :buffer_empty | :seek | :end { @is_buffered = false }
-}
-
-fn History.stop(edit self, at_ms: UnixMs) {
-  @is_stopped = true
-  @stopped_ms = at_ms
-}
-
-fn History.begin(edit self, take session: Session, first: Event) {
-  @sessions.push(session)
-  @add_to_latest(first)
-}
-
-fn History.add_to_latest(edit self, event: Event) {
-  @sessions[@sessions.size - 1].add(event)
-  @is_stopped = event.kind is :end
 }
 
 fn History.fresh_session(self, at_ms: UnixMs) -> Session {
