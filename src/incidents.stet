@@ -73,7 +73,8 @@ pub fn find_incidents(
 
   periods = periods_of(runs, steps)
   by_period = findings_by_period(periods, players)
-  runs.map(run => {
+  List.filled_by(runs.size, index => {
+    run = runs[index]
     (from_ms, to_ms) = (steps.edges[run.first], steps.edges[run.end])
     bad_points = points[run.first..run.end]
     findings = by_period[periods.index_of(from_ms) else panic("each run has a period")]

@@ -99,6 +99,14 @@ fn count_stalled_player(edit changes: List<Int>, periods: Periods, stalled_times
 
 // Returns each period's figures, in order.
 pub fn WaitTally.figures(self) -> List<WaitFigures> {
+  claim result.size == @period_count()
+  claim every index, each in result {
+    each.stalls.count == @amount(:stalls, index)
+      and each.stalls.ended_in_leaving == @amount(:stalls_left, index)
+      and each.startups.count == @amount(:startups, index)
+      and each.startups.abandoned == @amount(:abandoned, index)
+  }
+
   var figures = List<WaitFigures>(), stalled_players = 0
   for index, counts in @counts {
     stalled_players += @stalled_changes[index]
