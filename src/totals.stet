@@ -3,7 +3,7 @@ import json { Json }
 import ./history { History, Status }
 import ./measures { Measure, session_amount, whole_amount }
 import ./session { Session, Times }
-import ./stalls { ends_in_stall, stall_timings, stall_timings_in, stalled_ms, stalls_in }
+import ./stalls { stalls_in }
 import ./state { Player }
 
 pub data Startups {
@@ -39,10 +39,6 @@ pub Totals is Json
 pub fn Totals.new() -> Totals { Totals {} }
 
 pub fn Totals.add_player(edit self, player: Player, now: Moment) {
-  claim @stalls.count == old @stalls.count + stall_timings(player.history.sessions).size
-  claim @stalls.ended_in_leaving
-    == old @stalls.ended_in_leaving + times_left(player.history, player.history.sessions.size, now)
-  claim @times.stalled_ms == old @times.stalled_ms + stalled_ms(player.history.sessions)
   claim every measure: Measure {
     @amount(measure)
       == (old self).amount(measure)
@@ -53,18 +49,11 @@ pub fn Totals.add_player(edit self, player: Player, now: Moment) {
   @missing_events += player.missing_events()
   @unknown_events += player.unknown_events
   for index, session in player.history.sessions {
-    invariant @times.stalled_ms
-      == old @times.stalled_ms + stalled_ms(player.history.sessions[..index])
-
     @add_session(session, player.history.status(index, now))
   }
 }
 
 fn Totals.add_session(edit self, session: Session, status: Status) {
-  claim @stalls.count == old @stalls.count + stall_timings_in(session).size
-  claim @stalls.ended_in_leaving
-    == old @stalls.ended_in_leaving
-      + if status is not :open and ends_in_stall(session) { 1 } else { 0 }
   claim every measure: Measure {
     @amount(measure) == (old self).amount(measure) + session_amount(session, status, measure)
   }
@@ -96,13 +85,6 @@ fn Totals.add_session(edit self, session: Session, status: Status) {
     @stalls.longest_ms = max(@stalls.longest_ms, stall.ms)
     if stall.outcome is :left { @stalls.ended_in_leaving += 1 }
   }
-}
-
-// How many of a player's first `count` sessions have closed in a stall.
-spec fn times_left(history: History, count: Int, now: Moment) -> Int {
-  last = history.sessions.get(count - 1) else return 0
-  has_left = history.status(count - 1, now) is not :open and ends_in_stall(last)
-  times_left(history, count - 1, now) + if has_left { 1 } else { 0 }
 }
 
 pub spec fn Totals.amount(self, measure: Measure) -> Int {

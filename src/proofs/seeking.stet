@@ -1,10 +1,11 @@
 // Buffering right after a viewer's own seek never counts as a stall. The server doesn't call this.
 import ../event { Event }
 import ../history { History }
+import ../measures { whole_amount }
 import ../stalls { Outcome, stall_timings, stall_timings_in, stalled_ms, stalls_with }
 import ../state { Player }
 import ../totals { Totals }
-import ./silence { add_counting_stalls }
+import ./silence { add_with_no_new_stall }
 
 // Whatever came before the seek, and however long the buffering lasts, it adds nothing to the
 // reports. That's so at each point along the way too, since `later` can stop anywhere.
@@ -20,7 +21,7 @@ pub fn seek_causes_no_stall(
   claim result
 
   var at_seek = copy before
-  add_counting_stalls(edit at_seek.history, seek)
+  add_with_no_new_stall(edit at_seek.history, seek)
   var after = copy at_seek
   add_all(edit after.history, seek.at_ms, later)
 
@@ -51,9 +52,22 @@ spec fn buffers_only_right_away(seek_ms: Int, events: [Event]) -> Bool {
 }
 
 fn totals_of(player: Player, now: Moment) -> Totals {
+  claim result.stalls.count == stall_timings(player.history.sessions).size
+  claim result.times.stalled_ms == stalled_ms(player.history.sessions)
+
+  proof stall_measures(player.history, player.history.sessions.size, now)
   var totals = Totals()
   totals.add_player(player, now)
   totals
+}
+
+// Puts two of the totals' measures in the terms that this proof uses.
+proof fn stall_measures(history: History, count: Int, now: Moment) {
+  require 0 <= count <= history.sessions.size
+  claim whole_amount(history, count, now, :stalls) == stall_timings(history.sessions[..count]).size
+  claim whole_amount(history, count, now, :time(:stalled)) == stalled_ms(history.sessions[..count])
+
+  if count > 0 { stall_measures(history, count - 1, now) }
 }
 
 fn add_all(edit history: History, seek_ms: Int, later: [Event]) {
@@ -77,16 +91,31 @@ fn add_all(edit history: History, seek_ms: Int, later: [Event]) {
     }
 
     spec landing = if history.seek is :under_way { at } else { landing }
-    add(edit history, event)
+    add_with_same_stalls(edit history, event)
   }
 }
 
-fn add(edit history: History, event: Event) {
+// Just what `History.add` does. No stall changes if the player is stalled neither before nor after.
+fn add_with_same_stalls(edit history: History, event: Event) {
   claim if not is_stalled(old history) and not is_stalled(history) {
     has_same_stalls(history, old history)
   }
 
+  spec before = history
   history.add(event)
+
+  // An event that begins no session changes only the latest, and none of its stalls.
+  spec count = before.sessions.size
+  prove if history.sessions.size == count and count > 0 {
+    history.sessions[..count - 1] == before.sessions[..count - 1]
+  }
+
+  prove if history.sessions.size == count
+      and count > 0
+      and not is_stalled(before)
+      and not is_stalled(history) {
+    stall_timings_in(history.sessions[count - 1]) == stall_timings_in(before.sessions[count - 1])
+  }
 }
 
 // The viewer has made a seek, and the picture isn't waiting for anything that would be a stall.

@@ -31,12 +31,12 @@ pub fn stall_counts_once(before: History, event: Event, now: Moment) -> Bool {
   claim result
 
   var after = copy before
-  add_counting_stalls(edit after, event)
+  add_with_no_new_stall(edit after, event)
   stalls_with(none, after, now).size <= stalls_with(none, before, now).size
 }
 
-// Just what `History.add` does, with what that means for the count of stalls.
-pub fn add_counting_stalls(edit history: History, event: Event) {
+// Just what `History.add` does. If the event can't begin a stall, the count of stalls doesn't rise.
+pub fn add_with_no_new_stall(edit history: History, event: Event) {
   claim if not may_begin_stall(old history, event) {
     stall_timings(history.sessions).size <= stall_timings(old history.sessions).size
   }
