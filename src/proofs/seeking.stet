@@ -104,17 +104,16 @@ fn add_with_same_stalls(edit history: History, event: Event) {
   spec before = history
   history.add(event)
 
-  // An event that begins no session changes only the latest, and none of its stalls.
+  // No session changes but the latest, and an event adds nothing that's stalled to that.
   spec count = before.sessions.size
-  prove if history.sessions.size == count and count > 0 {
-    history.sessions[..count - 1] == before.sessions[..count - 1]
+  spec earlier = max(count - 1, 0)
+  prove history.sessions[..earlier] == before.sessions[..earlier]
+  prove if not is_stalled(before) and count > 0 {
+    stalled_ms([history.sessions[earlier]]) == stalled_ms([before.sessions[earlier]])
   }
 
-  prove if history.sessions.size == count
-      and count > 0
-      and not is_stalled(before)
-      and not is_stalled(history) {
-    stall_timings_in(history.sessions[count - 1]) == stall_timings_in(before.sessions[count - 1])
+  prove if not is_stalled(before) and not is_stalled(history) and count > 0 {
+    stall_timings_in(history.sessions[earlier]) == stall_timings_in(before.sessions[earlier])
   }
 }
 
