@@ -94,7 +94,7 @@ test "a stranger can't tell that someone has watched, even from their own receip
   })
 }
 
-// A player's id is its only credential, so a post does tell whoever has that (see NOTES.md).
+// A player's id is its only credential, so a post does tell whoever has that (see README.md).
 test "an editor can't tell from the reports which player a session was on" {
   two_worlds.run(
     with_server,
